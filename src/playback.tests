@@ -1,0 +1,51 @@
+import ./show { Cue }
+import ./timing { Millis }
+
+fn cue(delay: Millis, fade: Millis, levels: List<(Size, Level)>) -> Cue {
+  Cue { name: "", delay, fade, look: Map.of_pairs(levels) }
+}
+
+// Plays a show of two channels, in which a tick is a millisecond.
+fn play(firings: List<(Millis, Cue)>) -> Playback {
+  show = Show { channels: ["a", "b"], cues: firings.map(((_, fired)) => fired) }
+  timeline = List.filled_by(firings.size, i => Event { at: firings[i].0, action: :go(i) })
+  Playback.new(show, timeline, 1)
+}
+
+test "the old fade runs on through the new cue's delay, and on the channels that it leaves" {
+  var playback = play([(0, cue(0, 100, [(0, 1000), (1, 1000)])), (20, cue(30, 10, [(0, 0)]))])
+  expect playback.levels_at(20) == [200, 200]
+  expect playback.levels_at(50) == [500, 500]
+  expect playback.levels_at(55) == [250, 550]
+  expect playback.levels_at(100) == [0, 1000]
+}
+
+test "a cue that's still waiting takes over from one that was fired after it" {
+  var playback = play([(0, cue(50, 10, [(0, 0)])), (10, cue(0, 80, [(0, 800)]))])
+  expect playback.levels_at(50) == [400, 0]
+  expect playback.levels_at(55) == [200, 0]
+  expect playback.levels_at(90) == [0, 0]
+}
+
+test "of cues that start together, the one fired last wins, wherever its line is" {
+  var playback = play([(10, cue(0, 0, [(0, 1)])), (0, cue(10, 0, [(0, 2), (1, 2)]))])
+  expect playback.levels_at(10) == [1, 2]
+}
+
+test "of cues that are fired and start together, the later line wins" {
+  var playback = play([(0, cue(0, 0, [(0, 2)])), (0, cue(0, 0, [(0, 1)]))])
+  expect playback.levels_at(0) == [1, 0]
+}
+
+test "a fade starts from a snap that's fired just before it, at the same moment" {
+  var playback = play([(0, cue(0, 0, [(0, 100)])), (0, cue(0, 10, [(0, 0)]))])
+  expect playback.levels_at(0) == [100, 0]
+  expect playback.levels_at(5) == [50, 0]
+}
+
+test "a show ends when the fades that weren't interrupted have landed" {
+  expect play([]).end() == 0
+  expect play([(5, cue(2, 9, []))]).end() == 7
+  expect play([(0, cue(0, 900, [(0, 9)])), (10, cue(5, 5, [(0, 0)]))]).end() == 20
+  expect play([(0, cue(0, 900, [(0, 9)])), (10, cue(5, 5, [(1, 0)]))]).end() == 900
+}

@@ -1,0 +1,16 @@
+// What the designer wrote, once it has been read and checked. Channels and cues are referred to by
+// their positions in the show.
+import ./level { Level }
+import ./timing { Millis }
+
+// The level of each channel that's mentioned.
+pub type Look = Map<Size, Level>
+
+pub data Cue { name: Text, delay: Millis = 0, fade: Millis = 0, look: Look = Map() }
+
+pub data Show { channels: List<Text> = [], cues: List<Cue> = [] }
+
+pub type Action = go(cue: Size)
+
+// One line of the timeline.
+pub data Event { at: Millis, action: Action }
