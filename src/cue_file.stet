@@ -1,0 +1,110 @@
+// Reads a cue file. README.md describes the format.
+import ./show { Cue, Look, Show }
+import ./syntax { Line }
+import ./timing { Millis }
+
+// The heading that the lines being read belong to.
+type Section = no_heading | cue(Size)
+
+type Reader {
+  show: Show = Show {},
+  section: Section = :no_heading,
+  channel_positions: Map<Text, Size> = Map(),
+  cue_names: Set<Text> = Set(),
+}
+
+pub fn parse(file: Str) -> Show {
+  var reader = Reader {}
+  for line in syntax.lines(file) { reader.read(line) }
+  if reader.show.channels.is_empty() {
+    fail syntax.Mistake {
+      line: 1,
+      message: "the show has no channels: expected 'channels NAME...'",
+    }
+  }
+
+  reader.show
+}
+
+fn Reader.read(edit self, line: Line) {
+  if line.text.cut('@') is (channels, some(level)) {
+    return @set_levels(line, channels, level.trim())
+  }
+
+  words = line.words()
+  match words {
+    ["channels", _, ..] => @add_channels(line, words[1..])
+    ["cue", name, ..] => @add_cue(line, name, words[2..])
+    else => fail line.mistake("expected 'channels NAME...', 'cue NAME' or 'CHANNEL... @ LEVEL'")
+  }
+}
+
+// These need no quotes in CSV, and leave the hyphen free for ranges.
+fn is_channel_name(name: Str) -> Bool {
+  name.bytes.all(byte => byte.is_letter() or byte.is_digit() or byte is '_' | '.')
+}
+
+fn Reader.add_channels(edit self, line: Line, names: [Str]) {
+  for name in names {
+    if not is_channel_name(name) {
+      fail line.mistake("'{name}' can't name a channel: use A to Z, a to z, digits, '_' and '.'")
+    }
+
+    if @channel_positions.has(name) { fail line.mistake("there's already a channel '{name}'") }
+    @channel_positions[name] = @show.channels.size
+    @show.channels.push(name)
+  }
+
+  @section = :no_heading
+}
+
+fn Reader.add_cue(edit self, line: Line, name: Str, times: [Str]) {
+  if @cue_names.has(name) { fail line.mistake("there's already a cue '{name}'") }
+  (delay, fade) = match times {
+    [] => ("0", "0")
+    ["delay", wait] => (wait, "0")
+    ["fade", length] => ("0", length)
+    ["delay", wait, "fade", length] | ["fade", length, "delay", wait] => (wait, length)
+    else => fail line.mistake("expected 'cue NAME [delay SECONDS] [fade SECONDS]'")
+  }
+
+  @section = :cue(@show.cues.size)
+  @show.cues.push(Cue { name, delay: line.seconds(delay), fade: line.seconds(fade) })
+  @cue_names.add(name)
+}
+
+fn Reader.channel(self, line: Line, name: Str) -> Size {
+  @channel_positions.get(name) else fail line.mistake("no channel '{name}' is declared above")
+}
+
+// Returns the channels that the words name. A range follows the order of the declarations.
+fn Reader.select(self, line: Line, words: [Str]) -> List<Size> {
+  var selected = List<Size>()
+  for word in words {
+    (first_name, last_name) = word.cut('-')
+    first = @channel(line, first_name)
+    last = @channel(line, last_name else first_name)
+    if last < first { fail line.mistake("the range '{word}' runs backward") }
+    for channel in first..=last { selected.push(channel) }
+  }
+
+  selected
+}
+
+fn Reader.set_levels(edit self, line: Line, channel_words: Str, level_word: Str) {
+  channels = @select(line, channel_words.words().list())
+  if channels.is_empty() { fail line.mistake("expected a channel before '@'") }
+  level = line.level(level_word)
+  edit look = match @section {
+    :cue(cue) => @show.cues[cue].look
+    :no_heading => fail line.mistake("levels belong under a 'cue' line")
+  }
+
+  for channel in channels {
+    if look.has(channel) {
+      fail line.mistake("channel '{@show.channels[channel]}' already has a level here")
+    }
+
+    look[channel] = level
+  }
+}

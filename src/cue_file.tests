@@ -1,0 +1,50 @@
+// Returns the mistake in a file whose first line declares the channels 1, 2 and 3.
+fn mistake_in(rest: Str) -> Text {
+  _ = parse("channels 1 2 3\n{rest}") catch e { return "{e.line}: {e.message}" }
+  "no mistake"
+}
+
+test "cues are read with their times and levels" {
+  show = parse("""
+    channels 1 2 3
+    channels cyc
+    cue 1.5 delay 0.25 fade 3  # sunrise
+      2-cyc @ 50%
+      1@7
+    cue empty
+    cue b fade 1 delay 2
+      3 1 @ 0
+    """)
+  expect show.channels == ["1", "2", "3", "cyc"]
+  sunrise: Look = Map.of_pairs([(0, 7), (1, 32_768), (2, 32_768), (3, 32_768)])
+  expect show.cues == [
+    Cue { name: "1.5", delay: 250, fade: 3000, look: sunrise },
+    Cue { name: "empty" },
+    Cue { name: "b", delay: 2000, fade: 1000, look: Map.of_pairs([(0, 0), (2, 0)]) },
+  ]
+}
+
+test "mistakes in channels" {
+  expect parse("# nothing") fails syntax.Mistake { line: 1, .. }
+  expect mistake_in("channels 2") == "2: there's already a channel '2'"
+  expect mistake_in("channels 4-9").starts_with("2: '4-9' can't name a channel")
+  expect mistake_in("channels a,b").starts_with("2: 'a,b' can't name a channel")
+  expect mistake_in("channels").starts_with("2: expected 'channels NAME...'")
+}
+
+test "mistakes in a cue's heading" {
+  expect mistake_in("cue a\ncue a") == "3: there's already a cue 'a'"
+  expect mistake_in("cue a fade -1").starts_with("2: '-1' isn't a time")
+  expect mistake_in(each("cue a fade", "cue a fade 1 fade 2", "cue a wait 1"))
+    == "2: expected 'cue NAME [delay SECONDS] [fade SECONDS]'"
+}
+
+test "mistakes in levels" {
+  expect mistake_in("1 @ 5").starts_with("2: levels belong under")
+  expect mistake_in("cue a\n4 @ 5") == "3: no channel '4' is declared above"
+  expect mistake_in("cue a\n1- @ 5") == "3: no channel '' is declared above"
+  expect mistake_in("cue a\n3-1 @ 5") == "3: the range '3-1' runs backward"
+  expect mistake_in("cue a\n@ 5") == "3: expected a channel before '@'"
+  expect mistake_in("cue a\n1 @ 5 6").starts_with("3: '5 6' isn't a level")
+  expect mistake_in("cue a\n1-3 @ 5\n2 @ 6") == "4: channel '2' already has a level here"
+}

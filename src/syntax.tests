@@ -1,0 +1,48 @@
+test "blank lines, comments and a byte-order mark are skipped, and lines keep their numbers" {
+  found = lines("\u{feff}a b\r\n\n  # note\n\tc # d")
+  expect found.map(line => line.number) == [1, 4]
+  expect found.map(line => line.words().join(" ")) == ["a b", "c"]
+}
+
+test "a time is read exactly" (time: Millis) {
+  expect parse_seconds("{time / 1000}.{(time % 1000).zero_pad(3)}") == time
+}
+
+test "a time can leave out decimal places" {
+  expect parse_seconds("2") == 2000
+  expect parse_seconds("2.5") == 2500
+  expect parse_seconds("0.07") == 70
+}
+
+test "what isn't a time is refused" {
+  word = each(
+    "",
+    ".",
+    "1.",
+    ".5",
+    "-1",
+    "+1",
+    "1.-5",
+    "1.2.3",
+    "1e3",
+    "2s",
+    "0.0001",
+    "1000000000000.001",
+    "9223372036854776",
+    "99999999999999999999",
+  )
+  expect parse_seconds(word) is none
+}
+
+test "a level is a 16-bit number or a percentage" {
+  expect parse_level("0") == 0
+  expect parse_level("65535") == full
+  expect parse_level("0%") == 0
+  expect parse_level("12.5%") == 8192
+  expect parse_level("50%") == 32_768
+  expect parse_level("100%") == full
+}
+
+test "what isn't a level is refused" {
+  expect parse_level(each("", "%", "-1", "-0%", "0.5", "65536", "100.001%", "5%%", "full")) is none
+}
