@@ -1,0 +1,139 @@
+// Compares whole sheets with a slow model, which is written from SPEC.md and README.md and shares
+// no code with the program. The model keeps no state: it looks back through the timeline for each
+// level.
+import ./cue_file
+import ./timeline_file
+
+// There are only a few times, so that fades often overlap and start together.
+table Time | millis: Int {
+  zero     | 0
+  instant  | 1
+  short    | 100
+  twice    | 200
+  odd      | 333
+  second   | 1000
+}
+
+table Rate | fps: FrameRate {
+  slow     | 1
+  uneven   | 7
+  even     | 10
+  dmx      | 44
+}
+
+// A show has three channels. Each has a level here, or isn't mentioned.
+type Levels = [u16?; 3]
+
+data ModelCue { delay: Time, fade: Time, levels: Levels }
+
+// There are only a few cues, so that the same one is often fired again.
+type CueNumber = Int where 0 <= it < 3
+
+type Step = go(at: Time, cue: CueNumber)
+type Steps = List<Step> where it.size <= 12
+
+data Model { cues: [ModelCue; 3], steps: Steps, rate: Rate }
+
+// A fade of one channel. Its times are in seconds, multiplied by 1000 and by the frame rate.
+data Move { start: Int, fired: Int, line: Int, length: Int, target: Int }
+
+fn Move.rank(self) -> (Int, Int, Int) { (@start, @fired, @line) }
+
+fn Model.time(self, time: Time) -> Int { time.millis * @rate.fps }
+
+fn Model.cue_moves(self, channel: Int) -> List<Move> {
+  var moves = List<Move>()
+  for line, step in @steps {
+    :go(at, number) = step
+    cue = @cues[number]
+    target = cue.levels[channel] else continue
+    start = @time(at) + @time(cue.delay)
+    moves.push(Move { start, fired: @time(at), line, length: @time(cue.fade), target })
+  }
+
+  moves
+}
+
+fn reached(moves: [Move], now: Int) -> Int {
+  latest = moves.filter(move => move.start <= now).max_by(move => move.rank()) else return 0
+  if now >= latest.start + latest.length { return latest.target }
+  from = reached(moves.filter(move => move.rank() < latest.rank()), latest.start)
+  from + (latest.target - from) * (now - latest.start) / latest.length
+}
+
+fn lands_at(moves: [Move]) -> Int {
+  latest = moves.max_by(move => move.rank()) else return 0
+  latest.start + latest.length
+}
+
+fn Model.level(self, channel: Int, now: Int) -> Int { reached(@cue_moves(channel), now) }
+
+fn Model.is_over(self, now: Int) -> Bool {
+  all_started = @steps.all(step => match step {
+    :go(at, cue) => @time(at) + @time(@cues[cue].delay) <= now
+  })
+
+  all_started and [0, 1, 2].all(channel => lands_at(@cue_moves(channel)) <= now)
+}
+
+fn seconds(millis: Int) -> Text { "{millis / 1000}.{(millis % 1000).zero_pad(3)}" }
+
+fn Model.sheet(self) -> Text {
+  var text = "frame,seconds,c0,c1,c2\n", frame = 0
+  loop {
+    levels = [0, 1, 2].map(channel => "{@level(channel, frame * 1000)}")
+    text.add("{frame},{seconds(frame * 1000 / @rate.fps)},{levels.join(",")}\n")
+    if @is_over(frame * 1000) { return text }
+    frame += 1
+  }
+}
+
+fn level_lines(levels: Levels) -> Text {
+  var text = ""
+  for channel, mentioned in levels {
+    if mentioned is some(level) { text.add("c{channel} @ {level}\n") }
+  }
+
+  text
+}
+
+fn Model.cue_text(self) -> Text {
+  var text = "channels c0 c1 c2\n"
+  for number, cue in @cues {
+    text.add("cue q{number} delay {seconds(cue.delay.millis)} fade {seconds(cue.fade.millis)}\n")
+    text.add(level_lines(cue.levels))
+  }
+
+  text
+}
+
+fn Model.timeline_text(self) -> Text {
+  lines = @steps.map(step => match step {
+    :go(at, cue) => "{seconds(at.millis)} go q{cue}"
+  })
+
+  lines.join("\n")
+}
+
+fn real_sheet(cue_text: Str, timeline_text: Str, rate: FrameRate) -> Text {
+  show = cue_file.parse(cue_text)
+  var bytes = List<u8>()
+  write(show, timeline_file.parse(timeline_text, show), rate, piece => bytes.extend(piece))
+  bytes.into_text_lossy()
+}
+
+test "the sheet matches the model" (model: Model) {
+  expect real_sheet(model.cue_text(), model.timeline_text(), model.rate.fps) == model.sheet()
+}
+
+// Returns each row without its frame number.
+fn timed_rows(sheet: Str) -> List<Text> { sheet.lines().map(line => "{line.cut(',').1 else ""}") }
+
+test "a faster frame rate only adds frames in between" (model: Model) {
+  slow = timed_rows(real_sheet(model.cue_text(), model.timeline_text(), model.rate.fps))
+  fast = timed_rows(real_sheet(model.cue_text(), model.timeline_text(), model.rate.fps * 3))
+
+  // The faster sheet may end sooner, so the slower one's last row is compared by its levels alone.
+  for frame in 0..slow.size - 2 { expect slow[1 + frame] == fast[1 + frame * 3] }
+  expect slow[slow.size - 1].cut(',').1 == fast[fast.size - 1].cut(',').1
+}
