@@ -1,16 +1,17 @@
 // Reads a cue file. README.md describes the format.
-import ./show { Cue, Look, Show }
+import ./show { Cue, Look, Show, Submaster }
 import ./syntax { Line }
 import ./timing { Millis }
 
 // The heading that the lines being read belong to.
-type Section = no_heading | cue(Size)
+type Section = no_heading | cue(Size) | submaster(Size)
 
 type Reader {
   show: Show = Show {},
   section: Section = :no_heading,
   channel_positions: Map<Text, Size> = Map(),
   cue_names: Set<Text> = Set(),
+  submaster_names: Set<Text> = Set(),
 }
 
 pub fn parse(file: Str) -> Show {
@@ -35,7 +36,10 @@ fn Reader.read(edit self, line: Line) {
   match words {
     ["channels", _, ..] => @add_channels(line, words[1..])
     ["cue", name, ..] => @add_cue(line, name, words[2..])
-    else => fail line.mistake("expected 'channels NAME...', 'cue NAME' or 'CHANNEL... @ LEVEL'")
+    ["sub", name] => @add_submaster(line, name)
+    else => fail line.mistake(
+      "expected 'channels NAME...', 'cue NAME', 'sub NAME' or 'CHANNEL... @ LEVEL'"
+    )
   }
 }
 
@@ -73,6 +77,13 @@ fn Reader.add_cue(edit self, line: Line, name: Str, times: [Str]) {
   @cue_names.add(name)
 }
 
+fn Reader.add_submaster(edit self, line: Line, name: Str) {
+  if @submaster_names.has(name) { fail line.mistake("there's already a submaster '{name}'") }
+  @section = :submaster(@show.submasters.size)
+  @show.submasters.push(Submaster { name })
+  @submaster_names.add(name)
+}
+
 fn Reader.channel(self, line: Line, name: Str) -> Size {
   @channel_positions.get(name) else fail line.mistake("no channel '{name}' is declared above")
 }
@@ -97,7 +108,8 @@ fn Reader.set_levels(edit self, line: Line, channel_words: Str, level_word: Str)
   level = line.level(level_word)
   edit look = match @section {
     :cue(cue) => @show.cues[cue].look
-    :no_heading => fail line.mistake("levels belong under a 'cue' line")
+    :submaster(submaster) => @show.submasters[submaster].look
+    :no_heading => fail line.mistake("levels belong under a 'cue' or a 'sub' line")
   }
 
   for channel in channels {

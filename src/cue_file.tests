@@ -48,3 +48,10 @@ test "mistakes in levels" {
   expect mistake_in("cue a\n1 @ 5 6").starts_with("3: '5 6' isn't a level")
   expect mistake_in("cue a\n1-3 @ 5\n2 @ 6") == "4: channel '2' already has a level here"
 }
+
+test "a submaster holds the levels below it, and may share a cue's name" {
+  show = parse("channels 1 2\ncue a\n1 @ 5\nsub a\n1-2 @ 9")
+  expect show.cues == [Cue { name: "a", look: Map.of_pairs([(0, 5)]) }]
+  expect show.submasters == [Submaster { name: "a", look: Map.of_pairs([(0, 9), (1, 9)]) }]
+  expect mistake_in("sub a\nsub a") == "3: there's already a submaster 'a'"
+}

@@ -1,24 +1,29 @@
-// What the lighting desk is doing: the latest fade of each channel.
+// What the lighting desk is doing: the latest fade of each channel, and of each submaster's slider.
 import ./fade { Fade, Ticks }
-import ./level { Level }
-import ./show { Look, Show }
+import ./level { Level, scale }
+import ./show { Look, Show, Submaster }
 
-pub type Desk { pub readonly fades: List<Fade> }
+pub type Desk { pub readonly fades: List<Fade>, pub readonly sliders: List<Fade> }
 
-// A show begins in the dark.
-pub fn Desk.new(show: Show) -> Desk { Desk { fades: List.filled(show.channels.size, Fade {}) } }
+// A show begins in the dark, with every slider down.
+pub fn Desk.new(show: Show) -> Desk {
+  Desk {
+    fades: List.filled(show.channels.size, Fade {}),
+    sliders: List.filled(show.submasters.size, Fade {}),
+  }
+}
 
-// A channel's fade once a cue has started.
-pub spec fn after_cue(fade: Fade, target: Level?, now: Ticks, duration: Ticks) -> Fade {
+// A channel's or a slider's fade after a change, which may have no target for it.
+pub spec fn after_change(fade: Fade, target: Level?, now: Ticks, duration: Ticks) -> Fade {
   to = target else return fade
   Fade { from: fade.level_at(now), to, start: now, duration }
 }
 
 // Call this as the cue's delay ends.
 pub fn Desk.start_cue(edit self, look: Look, now: Ticks, duration: Ticks) {
-  claim @fades.size == old @fades.size
+  claim @fades.size == old @fades.size and @sliders == old @sliders
   claim every channel in 0..@fades.size {
-    @fades[channel] == after_cue((old @fades)[channel], look.get(channel), now, duration)
+    @fades[channel] == after_change((old @fades)[channel], look.get(channel), now, duration)
   }
 
   // The audience sees no jump on any channel.
@@ -35,7 +40,7 @@ pub fn Desk.start_cue(edit self, look: Look, now: Ticks, duration: Ticks) {
         == if _rest.has(other) {
           (old @fades)[other]
         } else {
-          after_cue((old @fades)[other], look.get(other), now, duration)
+          after_change((old @fades)[other], look.get(other), now, duration)
         }
     }
 
@@ -43,11 +48,86 @@ pub fn Desk.start_cue(edit self, look: Look, now: Ticks, duration: Ticks) {
   }
 }
 
-pub fn Desk.levels(self, now: Ticks) -> List<Level> { @fades.map(fade => fade.level_at(now)) }
+// A slider that's already moving sets off again from where it has got to.
+pub fn Desk.slide(edit self, submaster: Size, to: Level, now: Ticks, duration: Ticks) {
+  claim @fades == old @fades and @sliders.size == old @sliders.size
+  claim every other in 0..@sliders.size {
+    @sliders[other] == after_change(
+      (old @sliders)[other],
+      if other == submaster { to } else { none },
+      now,
+      duration,
+    )
+  }
 
-// Returns when the fades that are running will all have landed.
+  @sliders[submaster] = @sliders[submaster].redirected(now, to, duration)
+}
+
+spec fn contribution(submaster: Submaster, slider: Fade, channel: Size, now: Ticks) -> Level {
+  stored = submaster.look.get(channel) else return 0
+  scale(stored, slider.level_at(now))
+}
+
+// Whether `level` is the highest of what the cues and these submasters give the channel.
+pub spec fn Desk.is_highest(
+  self,
+  level: Level,
+  submasters: [Submaster],
+  channel: Size,
+  now: Ticks,
+) -> Bool {
+  if channel >= @fades.size or submasters.size > @sliders.size { return false }
+  from_cues = @fades[channel].level_at(now)
+  none_is_higher = from_cues <= level and every i in 0..submasters.size {
+    contribution(submasters[i], @sliders[i], channel, now) <= level
+  }
+
+  one_is_equal = from_cues == level or any i in 0..submasters.size {
+    contribution(submasters[i], @sliders[i], channel, now) == level
+  }
+
+  none_is_higher and one_is_equal
+}
+
+// Returns the level that each channel asks its dimmer for.
+pub fn Desk.levels(self, submasters: [Submaster], now: Ticks) -> List<Level> {
+  claim result.size == @fades.size
+  claim every channel in 0..result.size { @is_highest(result[channel], submasters, channel, now) }
+
+  var levels = @fades.map(fade => fade.level_at(now))
+  for i, submaster in submasters {
+    invariant levels.size == @fades.size and i <= @sliders.size
+    invariant every channel in 0..levels.size {
+      @is_highest(levels[channel], submasters[..i], channel, now)
+    }
+
+    position = @sliders[i].level_at(now)
+    if position > 0 { raise(edit levels, submaster.look, position) }
+  }
+
+  levels
+}
+
+fn raise(edit levels: List<Level>, look: Look, position: Level) {
+  claim levels.size == old levels.size
+  claim every channel in 0..levels.size {
+    levels[channel] == max((old levels)[channel], scale(look.get(channel) else 0, position))
+  }
+
+  for channel, stored in look {
+    invariant levels.size == old levels.size
+    invariant every other in 0..levels.size {
+      added = if _rest.has(other) { 0 } else { scale(look.get(other) else 0, position) }
+      levels[other] == max((old levels)[other], added)
+    }
+
+    levels[channel] = max(levels[channel], scale(stored, position))
+  }
+}
+
+// Returns when the fades and sliders that are moving will all have landed.
 pub fn Desk.rests_at(self) -> Ticks {
-  claim every fade in @fades { fade.start + fade.duration <= result }
+  claim every fade in @fades + @sliders { fade.start + fade.duration <= result }
 
-  @fades.map(fade => fade.start + fade.duration).max() else 0
+  (@fades + @sliders).map(fade => fade.start + fade.duration).max() else 0
 }

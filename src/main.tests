@@ -32,6 +32,21 @@ test "a cue takes over between two frames" with scenarios {
   })
 }
 
+test "a submaster wins while it's higher, and the cue runs on underneath" with scenarios {
+  cues = "{overlapping_cues}\nsub wash\n1 @ 5000"
+  with_files(cues, "0 go up\n0 sub wash @ 50%\n1 sub wash @ 0 fade 1.5", () => {
+    expect_rows("--fps 2", [
+      "frame,seconds,1,2",
+      "0,0.000,2500,0",
+      "1,0.500,2500,1000",
+      "2,1.000,2500,2000",
+      "3,1.500,3000,3000",
+      "4,2.000,4000,4000",
+      "5,2.500,4000,4000",
+    ])
+  })
+}
+
 test "the last frame is the first on which everything has landed" with scenarios {
   with_files("channels a\ncue x fade 0.05\na @ 1100", "0 go x", () => {
     expect_rows("", ["frame,seconds,a", "0,0.000,0", "1,0.022,500", "2,0.045,1000", "3,0.068,1100"])

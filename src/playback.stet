@@ -1,5 +1,5 @@
 // Plays a timeline on a desk, from one change to the next.
-import ./desk { Desk, after_cue }
+import ./desk { Desk, after_change }
 import ./fade { Fade, Ticks }
 import ./level { Level }
 import ./show { Action, Event, Show }
@@ -12,6 +12,7 @@ fn change_for(event: Event, show: Show, rate: FrameRate) -> Change {
   fired = ticks(event.at, rate)
   (delay, fade) = match event.action {
     :go(cue) => (show.cues[cue].delay, show.cues[cue].fade)
+    :slide(_, _, length) => (0, length)
   }
 
   Change {
@@ -45,9 +46,22 @@ spec fn fade_after(show: Show, changes: [Change], channel: Size) -> Fade {
   before = fade_after(show, changes[..changes.size - 1], channel)
   target = match last.action {
     :go(cue) => show.cues.get(cue)?.look.get(channel)
+    :slide(_, _, _) => none
   }
 
-  after_cue(before, target, last.start, last.duration)
+  after_change(before, target, last.start, last.duration)
+}
+
+spec fn slider_after(changes: [Change], submaster: Size) -> Fade {
+  last = changes.last() else return Fade {}
+  before = slider_after(changes[..changes.size - 1], submaster)
+  target: Level? = if last.action is :slide(moved, to, _) and moved == submaster {
+    to
+  } else {
+    none
+  }
+
+  after_change(before, target, last.start, last.duration)
 }
 
 pub type Playback {
@@ -57,9 +71,12 @@ pub type Playback {
   desk: Desk,
 }
   claim in_order(@changes) and @made <= @changes.size
-  claim @desk.fades.size == @show.channels.size
+  claim @desk.fades.size == @show.channels.size and @desk.sliders.size == @show.submasters.size
   claim every channel in 0..@desk.fades.size {
     @desk.fades[channel] == fade_after(@show, @changes[..@made], channel)
+  }
+  claim every submaster in 0..@desk.sliders.size {
+    @desk.sliders[submaster] == slider_after(@changes[..@made], submaster)
   }
 
 pub fn Playback.new(take show: Show, timeline: [Event], rate: FrameRate) -> Playback {
@@ -77,6 +94,7 @@ fn Playback.advance(edit self, now: Ticks) {
     change = @changes[@made]
     match change.action {
       :go(cue) => @desk.start_cue(@show.cues[cue].look, change.start, change.duration)
+      :slide(submaster, to, _) => @desk.slide(submaster, to, change.start, change.duration)
     }
 
     @made += 1
@@ -85,7 +103,7 @@ fn Playback.advance(edit self, now: Ticks) {
 
 pub fn Playback.levels_at(edit self, now: Ticks) -> List<Level> {
   @advance(now)
-  @desk.levels(now)
+  @desk.levels(@show.submasters, now)
 }
 
 // Returns when the last change has started and everything is at rest. A fade that's interrupted

@@ -28,13 +28,15 @@ data ModelCue { delay: Time, fade: Time, levels: Levels }
 
 // There are only a few cues, so that the same one is often fired again.
 type CueNumber = Int where 0 <= it < 3
+type SubNumber = Int where 0 <= it < 2
 
-type Step = go(at: Time, cue: CueNumber)
+type Step = go(at: Time, cue: CueNumber) | slide(at: Time, sub: SubNumber, to: u16, fade: Time)
 type Steps = List<Step> where it.size <= 12
 
-data Model { cues: [ModelCue; 3], steps: Steps, rate: Rate }
+data Model { cues: [ModelCue; 3], subs: [Levels; 2], steps: Steps, rate: Rate }
 
-// A fade of one channel. Its times are in seconds, multiplied by 1000 and by the frame rate.
+// A fade of one channel or slider. Its times are in seconds, multiplied by 1000 and by the frame
+// rate.
 data Move { start: Int, fired: Int, line: Int, length: Int, target: Int }
 
 fn Move.rank(self) -> (Int, Int, Int) { (@start, @fired, @line) }
@@ -44,11 +46,22 @@ fn Model.time(self, time: Time) -> Int { time.millis * @rate.fps }
 fn Model.cue_moves(self, channel: Int) -> List<Move> {
   var moves = List<Move>()
   for line, step in @steps {
-    :go(at, number) = step
+    :go(at, number) = step else continue
     cue = @cues[number]
     target = cue.levels[channel] else continue
     start = @time(at) + @time(cue.delay)
     moves.push(Move { start, fired: @time(at), line, length: @time(cue.fade), target })
+  }
+
+  moves
+}
+
+fn Model.slider_moves(self, sub: Int) -> List<Move> {
+  var moves = List<Move>()
+  for line, step in @steps {
+    if step is :slide(at, moved, target, fade) and moved == sub {
+      moves.push(Move { start: @time(at), fired: @time(at), line, length: @time(fade), target })
+    }
   }
 
   moves
@@ -66,14 +79,26 @@ fn lands_at(moves: [Move]) -> Int {
   latest.start + latest.length
 }
 
-fn Model.level(self, channel: Int, now: Int) -> Int { reached(@cue_moves(channel), now) }
+fn Model.level(self, channel: Int, now: Int) -> Int {
+  var level = reached(@cue_moves(channel), now)
+  for sub, levels in @subs {
+    stored = levels[channel] else continue
+    scaled = F64(stored) * F64(reached(@slider_moves(sub), now)) / 65_535.0
+    level = max(level, scaled.round().to_int() else panic("a level is finite"))
+  }
+
+  level
+}
 
 fn Model.is_over(self, now: Int) -> Bool {
   all_started = @steps.all(step => match step {
     :go(at, cue) => @time(at) + @time(@cues[cue].delay) <= now
+    :slide(at, _, _, _) => @time(at) <= now
   })
 
-  all_started and [0, 1, 2].all(channel => lands_at(@cue_moves(channel)) <= now)
+  all_started
+    and [0, 1, 2].all(channel => lands_at(@cue_moves(channel)) <= now)
+    and [0, 1].all(sub => lands_at(@slider_moves(sub)) <= now)
 }
 
 fn seconds(millis: Int) -> Text { "{millis / 1000}.{(millis % 1000).zero_pad(3)}" }
@@ -104,12 +129,16 @@ fn Model.cue_text(self) -> Text {
     text.add(level_lines(cue.levels))
   }
 
+  for number, levels in @subs { text.add("sub s{number}\n{level_lines(levels)}") }
+
   text
 }
 
 fn Model.timeline_text(self) -> Text {
   lines = @steps.map(step => match step {
     :go(at, cue) => "{seconds(at.millis)} go q{cue}"
+    :slide(at, sub, to, fade) =>
+      "{seconds(at.millis)} sub s{sub} @ {to} fade {seconds(fade.millis)}"
   })
 
   lines.join("\n")

@@ -1,5 +1,5 @@
-// What the designer wrote, once it has been read and checked. Channels and cues are referred to by
-// their positions in the show.
+// What the designer wrote, once it has been read and checked. Channels, cues and submasters are
+// referred to by their positions in the show.
 import ./level { Level }
 import ./timing { Millis }
 
@@ -8,9 +8,11 @@ pub type Look = Map<Size, Level>
 
 pub data Cue { name: Text, delay: Millis = 0, fade: Millis = 0, look: Look = Map() }
 
-pub data Show { channels: List<Text> = [], cues: List<Cue> = [] }
+pub data Submaster { name: Text, look: Look = Map() }
 
-pub type Action = go(cue: Size)
+pub data Show { channels: List<Text> = [], cues: List<Cue> = [], submasters: List<Submaster> = [] }
+
+pub type Action = go(cue: Size) | slide(submaster: Size, to: Level, fade: Millis)
 
 // One line of the timeline.
 pub data Event { at: Millis, action: Action }

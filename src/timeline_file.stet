@@ -2,10 +2,16 @@
 import ./show { Event, Show }
 import ./syntax { Line }
 
+data Names { cues: Map<Text, Size>, submasters: Map<Text, Size> }
+
 // Returns the events in the order of their lines, which needn't be the order of their times.
 pub fn parse(file: Str, show: Show) -> List<Event> {
-  cues = positions(show.cues.map(cue => cue.name))
-  syntax.lines(file).map(line => read_event(line, cues))
+  names = Names {
+    cues: positions(show.cues.map(cue => cue.name)),
+    submasters: positions(show.submasters.map(submaster => submaster.name)),
+  }
+
+  syntax.lines(file).map(line => read_event(line, names))
 }
 
 fn positions(names: [Text]) -> Map<Text, Size> {
@@ -14,12 +20,23 @@ fn positions(names: [Text]) -> Map<Text, Size> {
   found
 }
 
-fn read_event(line: Line, cues: Map<Text, Size>) -> Event {
-  match line.words() {
-    [time, "go", name] => {
-      cue = cues.get(name) else fail line.mistake("the cue file has no cue '{name}'")
+fn read_event(line: Line, names: Names) -> Event {
+  (before, setting) = line.text.cut('@')
+  match (before.words().list(), setting.map(text => text.words().list())) {
+    ([time, "go", name], none) => {
+      cue = names.cues.get(name) else fail line.mistake("the cue file has no cue '{name}'")
       Event { at: line.seconds(time), action: :go(cue) }
     }
-    else => fail line.mistake("expected 'SECONDS go CUE'")
+    ([time, "sub", name], some([level])) => read_slide(line, names, time, name, level, "0")
+    ([time, "sub", name], some([level, "fade", fade])) =>
+      read_slide(line, names, time, name, level, fade)
+    else =>
+      fail line.mistake("expected 'SECONDS go CUE' or 'SECONDS sub NAME @ LEVEL [fade SECONDS]'")
   }
+}
+
+fn read_slide(line: Line, names: Names, time: Str, name: Str, level: Str, fade: Str) -> Event {
+  submaster =
+    names.submasters.get(name) else fail line.mistake("the cue file has no submaster '{name}'")
+  Event { at: line.seconds(time), action: :slide(submaster, line.level(level), line.seconds(fade)) }
 }

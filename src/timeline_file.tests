@@ -1,6 +1,6 @@
 import ./cue_file
 
-fn sample_show() -> Show { cue_file.parse("channels 1\ncue a\ncue b") }
+fn sample_show() -> Show { cue_file.parse("channels 1\ncue a\ncue b\nsub s\nsub t") }
 
 fn mistake_in(file: Str) -> Text {
   _ = parse(file, sample_show()) catch e { return "{e.line}: {e.message}" }
@@ -16,4 +16,18 @@ test "mistakes in firings" {
   expect mistake_in("0 go a\n1 go c") == "2: the cue file has no cue 'c'"
   expect mistake_in("soon go a").starts_with("1: 'soon' isn't a time")
   expect mistake_in(each("go a", "0 go", "0 go a b")).starts_with("1: expected 'SECONDS go CUE'")
+}
+
+test "a slider is moved at once, or over a time" {
+  expect parse("1 sub t @ 100%\n2 sub s@7 fade 0.5", sample_show()) == [
+    Event { at: 1000, action: :slide(1, 65_535, 0) },
+    Event { at: 2000, action: :slide(0, 7, 500) },
+  ]
+}
+
+test "mistakes in slider moves" {
+  expect mistake_in("0 sub a @ 0") == "1: the cue file has no submaster 'a'"
+  expect mistake_in("0 sub s @ 101%").starts_with("1: '101%' isn't a level")
+  expect mistake_in(each("0 sub s 5", "0 sub s @", "0 sub s @ 5 fade", "0 go a @ 5"))
+    .starts_with("1: expected")
 }
