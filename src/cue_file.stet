@@ -1,10 +1,13 @@
 // Reads a cue file. README.md describes the format.
-import ./show { Cue, Look, Show, Submaster }
+import ./curve { Curve, Row }
+import ./show { Channel, Cue, Look, Show, Submaster }
 import ./syntax { Line }
-import ./timing { Millis }
 
 // The heading that the lines being read belong to.
-type Section = no_heading | cue(Size) | submaster(Size)
+type Section = no_heading | cue(Size) | submaster(Size) | curve(Size)
+
+// A curve's rows so far, and the line of its heading.
+data Table { line: Int, rows: List<Row> = [] }
 
 type Reader {
   show: Show = Show {},
@@ -12,6 +15,9 @@ type Reader {
   channel_positions: Map<Text, Size> = Map(),
   cue_names: Set<Text> = Set(),
   submaster_names: Set<Text> = Set(),
+  tables: List<Table> = [],
+  own_tables: Map<Size, Size> = Map(),  // By channel.
+  default_table: Size? = none,
 }
 
 pub fn parse(file: Str) -> Show {
@@ -24,6 +30,7 @@ pub fn parse(file: Str) -> Show {
     }
   }
 
+  reader.assign_curves()
   reader.show
 }
 
@@ -32,13 +39,19 @@ fn Reader.read(edit self, line: Line) {
     return @set_levels(line, channels, level.trim())
   }
 
+  if line.text.cut_text("->") is (requested, some(output)) {
+    :curve(position) = @section else fail line.mistake("rows belong under a 'curve' line")
+    return @tables[position].add_row(line, requested.trim(), output.trim())
+  }
+
   words = line.words()
   match words {
     ["channels", _, ..] => @add_channels(line, words[1..])
     ["cue", name, ..] => @add_cue(line, name, words[2..])
     ["sub", name] => @add_submaster(line, name)
+    ["curve", ..] => @add_curve(line, words[1..])
     else => fail line.mistake(
-      "expected 'channels NAME...', 'cue NAME', 'sub NAME' or 'CHANNEL... @ LEVEL'"
+      "expected 'channels NAME...', 'cue NAME', 'sub NAME', 'curve', 'CHANNEL... @ LEVEL' or 'LEVEL -> LEVEL'"
     )
   }
 }
@@ -56,7 +69,7 @@ fn Reader.add_channels(edit self, line: Line, names: [Str]) {
 
     if @channel_positions.has(name) { fail line.mistake("there's already a channel '{name}'") }
     @channel_positions[name] = @show.channels.size
-    @show.channels.push(name)
+    @show.channels.push(Channel { name })
   }
 
   @section = :no_heading
@@ -109,14 +122,62 @@ fn Reader.set_levels(edit self, line: Line, channel_words: Str, level_word: Str)
   edit look = match @section {
     :cue(cue) => @show.cues[cue].look
     :submaster(submaster) => @show.submasters[submaster].look
-    :no_heading => fail line.mistake("levels belong under a 'cue' or a 'sub' line")
+    :no_heading | :curve(_) => fail line.mistake("levels belong under a 'cue' or a 'sub' line")
   }
 
   for channel in channels {
     if look.has(channel) {
-      fail line.mistake("channel '{@show.channels[channel]}' already has a level here")
+      fail line.mistake("channel '{@show.channels[channel].name}' already has a level here")
     }
 
     look[channel] = level
+  }
+}
+
+// A curve that names no channels is for all those that have none of their own.
+fn Reader.add_curve(edit self, line: Line, channel_words: [Str]) {
+  position = @tables.size
+  if channel_words.is_empty() {
+    if @default_table is not none {
+      fail line.mistake("there's already a curve for all channels")
+    }
+
+    @default_table = position
+  }
+
+  for channel in @select(line, channel_words) {
+    if @own_tables.has(channel) {
+      fail line.mistake("channel '{@show.channels[channel].name}' already has a curve")
+    }
+
+    @own_tables[channel] = position
+  }
+
+  @tables.push(Table { line: line.number })
+  @section = :curve(position)
+}
+
+fn Table.add_row(edit self, line: Line, requested: Str, output: Str) {
+  row = Row { requested: line.level(requested), output: line.level(output) }
+  if @rows.last() is some(previous) and previous.requested >= row.requested {
+    fail line.mistake("a curve's requested levels must rise from row to row")
+  }
+
+  @rows.push(row)
+}
+
+fn Table.curve(self) -> Curve {
+  Curve.of(@rows) else fail syntax.Mistake {
+    line: @line,
+    message: "a curve's first row must be for 0, and its last for 100%",
+  }
+}
+
+fn Reader.assign_curves(edit self) {
+  curves = @tables.map(table => Frozen.of(table.curve()))
+  for position, edit channel in @show.channels {
+    if (@own_tables.get(position) else @default_table) is some(chosen) {
+      channel.curve = curves[chosen]
+    }
   }
 }

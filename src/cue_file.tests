@@ -15,7 +15,7 @@ test "cues are read with their times and levels" {
     cue b fade 1 delay 2
       3 1 @ 0
     """)
-  expect show.channels == ["1", "2", "3", "cyc"]
+  expect show.channels.map(channel => channel.name) == ["1", "2", "3", "cyc"]
   sunrise: Look = Map.of_pairs([(0, 7), (1, 32_768), (2, 32_768), (3, 32_768)])
   expect show.cues == [
     Cue { name: "1.5", delay: 250, fade: 3000, look: sunrise },
@@ -54,4 +54,31 @@ test "a submaster holds the levels below it, and may share a cue's name" {
   expect show.cues == [Cue { name: "a", look: Map.of_pairs([(0, 5)]) }]
   expect show.submasters == [Submaster { name: "a", look: Map.of_pairs([(0, 9), (1, 9)]) }]
   expect mistake_in("sub a\nsub a") == "3: there's already a submaster 'a'"
+}
+
+test "a channel has its own curve, or else the one for all, wherever it's declared" {
+  show = parse("""
+    channels 1 2 3
+    curve 2-3
+      0 -> 7
+      100% -> 7
+    curve
+      0->100%
+      65535 -> 0
+    channels 4
+    """)
+  expect show.channels.map(channel => channel.curve.output(5)) == [65_530, 7, 7, 65_530]
+}
+
+test "mistakes in curves" {
+  expect mistake_in("cue a\n0 -> 0") == "3: rows belong under a 'curve' line"
+  expect mistake_in("cue a\ncurve\n1 @ 0").starts_with("4: levels belong under")
+  expect mistake_in("curve\ncurve") == "3: there's already a curve for all channels"
+  expect mistake_in("curve 1-2\ncurve 2") == "3: channel '2' already has a curve"
+  expect mistake_in("curve square") == "2: no channel 'square' is declared above"
+  expect mistake_in("curve\n0 -> 65536").starts_with("3: '65536' isn't a level")
+  expect mistake_in("curve\n0 -> 0\n0% -> 1")
+    == "4: a curve's requested levels must rise from row to row"
+  expect mistake_in(each("curve", "curve\n0 -> 0\n99% -> 9", "curve 1\n1 -> 0\n100% -> 9"))
+    == "2: a curve's first row must be for 0, and its last for 100%"
 }

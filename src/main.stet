@@ -12,7 +12,7 @@ import ./timing { FrameRate }
 
 // Prints every lighting channel's 16-bit level for every frame of a show, as CSV.
 data Options {
-  cues: cli.File,       // the channels, cues and submasters
+  cues: cli.File,       // the channels, cues, submasters and curves
   timeline: cli.File,   // when cues are fired and sliders are moved
   fps: FrameRate = 44,  // frames a second
 }

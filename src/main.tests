@@ -47,6 +47,21 @@ test "a submaster wins while it's higher, and the cue runs on underneath" with s
   })
 }
 
+test "the curve comes after the highest level is chosen, and takeovers don't see it"
+    with scenarios {
+  cues = "{overlapping_cues}\nsub wash\n1 @ 500\ncurve 1\n0 -> 100%\n100% -> 0"
+  with_files(cues, "0 go up\n0.5 go down\n0 sub wash @ 100%", () => {
+    expect_rows("--fps 2", [
+      "frame,seconds,1,2",
+      "0,0.000,65035,0",
+      "1,0.500,64535,1000",
+      "2,1.000,64785,2000",
+      "3,1.500,65035,3000",
+      "4,2.000,65035,4000",
+    ])
+  })
+}
+
 test "the last frame is the first on which everything has landed" with scenarios {
   with_files("channels a\ncue x fade 0.05\na @ 1100", "0 go x", () => {
     expect_rows("", ["frame,seconds,a", "0,0.000,0", "1,0.022,500", "2,0.045,1000", "3,0.068,1100"])

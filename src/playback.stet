@@ -101,9 +101,21 @@ fn Playback.advance(edit self, now: Ticks) {
   }
 }
 
+// Returns what each channel's dimmer puts out.
 pub fn Playback.levels_at(edit self, now: Ticks) -> List<Level> {
+  claim every i in 0..@changes.size { (i < @made) == (@changes[i].start <= now) }
+  claim identical(@show, old @show) and @changes == old @changes
+  claim result.size == @show.channels.size
+  claim every channel in 0..result.size {
+    any requested: Level {
+      @desk.is_highest(requested, @show.submasters, channel, now)
+        and result[channel] == @show.channels[channel].curve.output(requested)
+    }
+  }
+
   @advance(now)
-  @desk.levels(@show.submasters, now)
+  requests = @desk.levels(@show.submasters, now)
+  List.filled_by(requests.size, channel => @show.channels[channel].curve.output(requests[channel]))
 }
 
 // Returns when the last change has started and everything is at rest. A fade that's interrupted

@@ -1,4 +1,4 @@
-import ./show { Cue }
+import ./show { Channel, Cue }
 import ./timing { Millis }
 
 fn cue(delay: Millis, fade: Millis, levels: List<(Size, Level)>) -> Cue {
@@ -7,7 +7,8 @@ fn cue(delay: Millis, fade: Millis, levels: List<(Size, Level)>) -> Cue {
 
 // Plays a show of two channels, in which a tick is a millisecond.
 fn play(firings: List<(Millis, Cue)>) -> Playback {
-  show = Show { channels: ["a", "b"], cues: firings.map(((_, fired)) => fired) }
+  channels = ["a", "b"].map(name => Channel { name })
+  show = Show { channels, cues: firings.map(((_, fired)) => fired) }
   timeline = List.filled_by(firings.size, i => Event { at: firings[i].0, action: :go(i) })
   Playback.new(show, timeline, 1)
 }

@@ -7,7 +7,7 @@ import ./timing { FrameRate, first_frame_from, frame_ticks }
 // Passes `add` a row at a time, so a long show takes no more memory than a short one.
 pub fn write<E>(show: Show, timeline: [Event], rate: FrameRate, add: fn([u8]) fails E) {
   last = first_frame_from(Playback.new(show, timeline, rate).end())
-  add("frame,seconds,{show.channels.join(",")}\n")
+  add("frame,seconds,{show.channels.map(channel => channel.name).join(",")}\n")
 
   var playback = Playback.new(show, timeline, rate)
   for frame in 0..=last {

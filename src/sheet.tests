@@ -33,7 +33,18 @@ type SubNumber = Int where 0 <= it < 2
 type Step = go(at: Time, cue: CueNumber) | slide(at: Time, sub: SubNumber, to: u16, fade: Time)
 type Steps = List<Step> where it.size <= 12
 
-data Model { cues: [ModelCue; 3], subs: [Levels; 2], steps: Steps, rate: Rate }
+// A curve with one row between its ends.
+data ModelCurve { bottom: u16, knee: Knee, at_knee: u16, top: u16 }
+type Knee = Int where 0 < it < 65_535
+
+data Model {
+  cues: [ModelCue; 3],
+  subs: [Levels; 2],
+  curve_for_all: ModelCurve?,
+  curve_for_c1: ModelCurve?,
+  steps: Steps,
+  rate: Rate,
+}
 
 // A fade of one channel or slider. Its times are in seconds, multiplied by 1000 and by the frame
 // rate.
@@ -79,15 +90,28 @@ fn lands_at(moves: [Move]) -> Int {
   latest.start + latest.length
 }
 
+fn nearest(x: F64) -> Int { x.round().to_int() else panic("a level is finite") }
+
+fn ModelCurve.output(self, level: Int) -> Int {
+  (low, high, part, whole) = if level <= @knee {
+    (F64(@bottom), F64(@at_knee), F64(level), F64(@knee))
+  } else {
+    (F64(@at_knee), F64(@top), F64(level - @knee), F64(65_535 - @knee))
+  }
+
+  nearest(low + (high - low) * part / whole)
+}
+
 fn Model.level(self, channel: Int, now: Int) -> Int {
   var level = reached(@cue_moves(channel), now)
   for sub, levels in @subs {
     stored = levels[channel] else continue
     scaled = F64(stored) * F64(reached(@slider_moves(sub), now)) / 65_535.0
-    level = max(level, scaled.round().to_int() else panic("a level is finite"))
+    level = max(level, nearest(scaled))
   }
 
-  level
+  own = if channel == 1 { @curve_for_c1 } else { none }
+  if (own else @curve_for_all) is some(curve) { curve.output(level) } else { level }
 }
 
 fn Model.is_over(self, now: Int) -> Bool {
@@ -122,6 +146,8 @@ fn level_lines(levels: Levels) -> Text {
   text
 }
 
+fn ModelCurve.rows(self) -> Text { "0 -> {@bottom}\n{@knee} -> {@at_knee}\n65535 -> {@top}\n" }
+
 fn Model.cue_text(self) -> Text {
   var text = "channels c0 c1 c2\n"
   for number, cue in @cues {
@@ -130,6 +156,8 @@ fn Model.cue_text(self) -> Text {
   }
 
   for number, levels in @subs { text.add("sub s{number}\n{level_lines(levels)}") }
+  if @curve_for_c1 is some(curve) { text.add("curve c1\n{curve.rows()}") }
+  if @curve_for_all is some(curve) { text.add("curve\n{curve.rows()}") }
 
   text
 }

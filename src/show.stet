@@ -1,7 +1,11 @@
 // What the designer wrote, once it has been read and checked. Channels, cues and submasters are
 // referred to by their positions in the show.
+import ./curve { Curve }
 import ./level { Level }
 import ./timing { Millis }
+
+// A curve can be a long table, so the channels that use it share it.
+pub data Channel { name: Text, curve: Frozen<Curve> = Frozen.of(Curve.straight()) }
 
 // The level of each channel that's mentioned.
 pub type Look = Map<Size, Level>
@@ -10,7 +14,11 @@ pub data Cue { name: Text, delay: Millis = 0, fade: Millis = 0, look: Look = Map
 
 pub data Submaster { name: Text, look: Look = Map() }
 
-pub data Show { channels: List<Text> = [], cues: List<Cue> = [], submasters: List<Submaster> = [] }
+pub data Show {
+  channels: List<Channel> = [],
+  cues: List<Cue> = [],
+  submasters: List<Submaster> = [],
+}
 
 pub type Action = go(cue: Size) | slide(submaster: Size, to: Level, fade: Millis)
 
