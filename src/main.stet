@@ -8,16 +8,31 @@ import ./cue_file
 import ./sheet
 import ./syntax { Mistake }
 import ./timeline_file
-import ./timing { FrameRate }
+import ./timing { FrameRate, Millis }
 
 // Prints every lighting channel's 16-bit level for every frame of a show, as CSV.
 data Options {
   cues: cli.File,       // the channels, cues, submasters and curves
   timeline: cli.File,   // when cues are fired and sliders are moved
   fps: FrameRate = 44,  // frames a second
+  from: Seconds?,       // start at this time
+  to: Seconds?,         // stop at this time, and not when the last fade lands
+} where to is none or (from?.millis else 0) <= (to?.millis else 0), "--from is after --to"
+
+Options is cli.Cli {
+  cues as "CUES", timeline as "TIMELINE", from as "--from SECONDS", to as "--to SECONDS"
 }
 
-Options is cli.Cli { cues as "CUES", timeline as "TIMELINE" }
+data Seconds { millis: Millis }
+
+Seconds is Shown {
+  fn text(self) -> Text { "{@millis / 1000}.{(@millis % 1000).zero_pad(3)}" }
+}
+
+Seconds is FromText {
+  misfit = "must be a time in seconds, such as 90 or 2.125"
+  fn read(text: Str) -> Seconds? { Seconds { millis: try syntax.parse_seconds(text) } }
+}
 
 // The ways that a run can fail. Each one holds the message for the user.
 type Failure = mistake(Text) | read_failed(Text) | write_failed(Text)
@@ -38,7 +53,13 @@ fn run(options: Options) {
     fail mistake_in(options.timeline, e)
   }
 
-  io.with_stdout(add => sheet.write(show, timeline, options.fps, add)) catch e {
+  frames = sheet.Frames {
+    rate: options.fps,
+    from: options.from?.millis else 0,
+    to: options.to?.millis,
+  }
+
+  io.with_stdout(add => sheet.write(show, timeline, frames, add)) catch e {
     fail Failure.write_failed("the output is incomplete: {e.text()}")
   }
 }

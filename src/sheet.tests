@@ -172,25 +172,38 @@ fn Model.timeline_text(self) -> Text {
   lines.join("\n")
 }
 
-fn real_sheet(cue_text: Str, timeline_text: Str, rate: FrameRate) -> Text {
-  show = cue_file.parse(cue_text)
+fn real_sheet(model: Model, frames: Frames) -> Text {
+  show = cue_file.parse(model.cue_text())
   var bytes = List<u8>()
-  write(show, timeline_file.parse(timeline_text, show), rate, piece => bytes.extend(piece))
+  write(
+    show,
+    timeline_file.parse(model.timeline_text(), show),
+    frames,
+    piece => bytes.extend(piece),
+  )
   bytes.into_text_lossy()
 }
 
 test "the sheet matches the model" (model: Model) {
-  expect real_sheet(model.cue_text(), model.timeline_text(), model.rate.fps) == model.sheet()
+  expect real_sheet(model, Frames { rate: model.rate.fps }) == model.sheet()
 }
 
 // Returns each row without its frame number.
 fn timed_rows(sheet: Str) -> List<Text> { sheet.lines().map(line => "{line.cut(',').1 else ""}") }
 
 test "a faster frame rate only adds frames in between" (model: Model) {
-  slow = timed_rows(real_sheet(model.cue_text(), model.timeline_text(), model.rate.fps))
-  fast = timed_rows(real_sheet(model.cue_text(), model.timeline_text(), model.rate.fps * 3))
+  slow = timed_rows(real_sheet(model, Frames { rate: model.rate.fps }))
+  fast = timed_rows(real_sheet(model, Frames { rate: model.rate.fps * 3 }))
 
   // The faster sheet may end sooner, so the slower one's last row is compared by its levels alone.
   for frame in 0..slow.size - 2 { expect slow[1 + frame] == fast[1 + frame * 3] }
   expect slow[slow.size - 1].cut(',').1 == fast[fast.size - 1].cut(',').1
+}
+
+test "skipping to a frame gives the levels that playing up to it does" (model: Model, time: Time) {
+  rate = model.rate.fps
+  played = real_sheet(model, Frames { rate, to: time.millis })
+  skipped = real_sheet(model, Frames { rate, from: time.millis, to: time.millis })
+  expect skipped.lines().size == 2
+  expect skipped.lines().last() == played.lines().last()
 }

@@ -40,8 +40,7 @@ fn parse_level(word: Str) -> Level? {
   (part * full + 50_000) / 100_000
 }
 
-pub const seconds_help: Text =
-  "seconds from 0 to {max_millis / 1000}, with at most 3 decimal places"
+const seconds_help: Text = "seconds from 0 to {max_millis / 1000}, with at most 3 decimal places"
 
 pub fn Line.seconds(self, word: Str) -> Millis {
   parse_seconds(word) else fail @mistake("'{word}' isn't a time: expected {seconds_help}")
