@@ -21,3 +21,18 @@
    and whichever other frames are printed.
 7. **A mistake in a file never becomes a wrong light.** It's reported with its line, and no frames
    are printed.
+
+## Other rules
+- Firing a cue again, even while it's running, starts its whole fade afresh from the current levels.
+- A cue with no fade time counts as landed as it starts. So a cue that starts after it at the same
+  moment fades from that cue's levels.
+- A cue takes over from the cues' own level, before submasters and curves, even while a submaster is
+  hiding it.
+- A takeover starts from a whole 16-bit level, so the old fade's fraction of a level is dropped.
+- A percentage is rounded to the nearest level, with halves going up: 50% is 32768.
+- The `seconds` column is cut off at the millisecond. The levels are those of the frame's exact time.
+- There's always at least one frame, even if the timeline is empty or `--from` is past its end.
+- Names are case-sensitive. A cue's or a submaster's name is one word, with no `#`, `@` or `->`.
+- It's a mistake to repeat the name of a channel, a cue or a submaster, to give a channel two levels
+  in one cue or submaster, or to give it two curves of its own. Only the first mistake is reported.
+- A curve's outputs may fall, or begin above 0. The curve applies from frame 0, before any cue.

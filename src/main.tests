@@ -19,6 +19,16 @@ fn expect_rows(arguments: Str, rows: [Str]) {
     == CommandResult { stdout: rows.join("\n") + "\n" }
 }
 
+const dawn_cues: [u8] = embed "../examples/dawn.cues"
+const dawn_timeline: [u8] = embed "../examples/dawn.timeline"
+const dawn_sheet: [u8] = embed "../examples/dawn.csv"
+
+test "the example in README.md, which has every part of both formats" with scenarios {
+  with_files(dawn_cues.utf8_lossy(), dawn_timeline.utf8_lossy(), () => {
+    expect run_command("cues timeline --fps 2") == CommandResult { stdout: dawn_sheet.utf8_lossy() }
+  })
+}
+
 test "a cue takes over between two frames" with scenarios {
   with_files(overlapping_cues, "0 go up\n0.5 go down", () => {
     expect_rows("--fps 2", [
