@@ -34,7 +34,6 @@ pub fn Desk.start_cue(edit self, look: Look, now: Ticks, duration: Ticks) {
   }
 
   for channel, target in look {
-    invariant @fades.size == old @fades.size
     invariant every other in 0..@fades.size {
       @fades[other]
         == if _rest.has(other) {
@@ -96,7 +95,6 @@ pub fn Desk.levels(self, submasters: [Submaster], now: Ticks) -> List<Level> {
 
   var levels = @fades.map(fade => fade.level_at(now))
   for i, submaster in submasters {
-    invariant levels.size == @fades.size and i <= @sliders.size
     invariant every channel in 0..levels.size {
       @is_highest(levels[channel], submasters[..i], channel, now)
     }
@@ -115,7 +113,6 @@ fn raise(edit levels: List<Level>, look: Look, position: Level) {
   }
 
   for channel, stored in look {
-    invariant levels.size == old levels.size
     invariant every other in 0..levels.size {
       added = if _rest.has(other) { 0 } else { scale(look.get(other) else 0, position) }
       levels[other] == max((old levels)[other], added)
