@@ -11,10 +11,13 @@ const ticks_per_frame = 1000
 
 pub type Millis = Int where 0 <= it <= max_millis
 
+// A firing time plus a delay.
+pub type StartMillis = Int where 0 <= it <= 2 * max_millis
+
 // Frames a second. Each frame has its own millisecond.
 pub type FrameRate = Int where 1 <= it <= 1000
 
-pub fn ticks(time: Millis, rate: FrameRate) -> Ticks { time * rate }
+pub fn ticks(time: StartMillis, rate: FrameRate) -> Ticks { time * rate }
 
 pub fn frame_ticks(frame: Size) -> Ticks { frame * ticks_per_frame }
 
