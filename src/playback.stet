@@ -1,34 +1,11 @@
 // Plays a timeline on a desk, from one change to the next.
-import ./desk { Desk, after_change }
-import ./fade { Fade, Ticks }
+import ./desk { Desk }
+import ./fade { Ticks }
 import ./level { Level }
+import ./rules { fade_after }
 import ./schedule { Change, in_order }
 import ./show { Event, Show }
 import ./timing { FrameRate, ticks }
-
-// A channel's fade after these changes. Frames play no part in it.
-spec fn fade_after(show: Show, changes: [Change], channel: Size, rate: FrameRate) -> Fade {
-  last = changes.last() else return Fade {}
-  before = fade_after(show, changes[..changes.size - 1], channel, rate)
-  target = match last.action {
-    :go(cue) => show.cues.get(cue)?.look.get(channel)
-    :slide(_, _, _) => none
-  }
-
-  after_change(before, target, last.start * rate, last.duration * rate)
-}
-
-spec fn slider_after(changes: [Change], submaster: Size, rate: FrameRate) -> Fade {
-  last = changes.last() else return Fade {}
-  before = slider_after(changes[..changes.size - 1], submaster, rate)
-  target: Level? = if last.action is :slide(moved, to, _) and moved == submaster {
-    to
-  } else {
-    none
-  }
-
-  after_change(before, target, last.start * rate, last.duration * rate)
-}
 
 pub type Playback {
   pub readonly show: Show,
@@ -40,10 +17,10 @@ pub type Playback {
   claim in_order(@changes) and @made <= @changes.size
   claim @desk.fades.size == @show.channels.size and @desk.sliders.size == @show.submasters.size
   claim every channel in 0..@desk.fades.size {
-    @desk.fades[channel] == fade_after(@show, @changes[..@made], channel, @rate)
+    @desk.fades[channel] == fade_after(@show, @changes[..@made], :channel(channel), @rate)
   }
   claim every submaster in 0..@desk.sliders.size {
-    @desk.sliders[submaster] == slider_after(@changes[..@made], submaster, @rate)
+    @desk.sliders[submaster] == fade_after(@show, @changes[..@made], :slider(submaster), @rate)
   }
 
 pub fn Playback.new(take show: Show, timeline: [Event], rate: FrameRate) -> Playback {
@@ -84,8 +61,17 @@ pub fn Playback.levels_at(edit self, now: Ticks) -> List<Level> {
     }
   }
 
+  claim rules.are_outputs(result, @show, @changes, now, @rate)
+
   @advance(now)
   requests = @desk.levels(@show.submasters, now)
+  prove @made == rules.started(@changes, now, @rate)
+  prove every channel in 0..requests.size {
+    requests[channel] == rules.highest(@show, @changes, channel, @show.submasters.size, now, @rate)
+  } by {
+    desk_has_highest(self, requests[channel], channel, now)
+  }
+
   List.filled_by(requests.size, channel => @show.channels[channel].curve.output(requests[channel]))
 }
 
@@ -95,4 +81,14 @@ pub fn Playback.end(take self) -> Ticks {
   last_start = ticks(@changes.last()?.start else 0, @rate)
   @advance(last_start)
   max(last_start, @desk.rests_at())
+}
+
+proof fn desk_has_highest(playback: Playback, requested: Level, channel: Size, now: Ticks) {
+  spec show = playback.show
+
+  require playback.made == rules.started(playback.changes, now, playback.rate)
+  require playback.desk.is_highest(requested, show.submasters, channel, now)
+
+  claim requested
+    == rules.highest(show, playback.changes, channel, show.submasters.size, now, playback.rate)
 }

@@ -1,0 +1,99 @@
+// What every level should be at any moment, given a show's schedule. None of this is built: it's
+// what Playback is proved to calculate. It has no state and no frames, and `rate` only says how
+// many ticks there are in a millisecond.
+import ./desk { after_change }
+import ./fade { Fade, Ticks }
+import ./level { Level, scale }
+import ./schedule { Change }
+import ./show { Action, Show }
+import ./timing { FrameRate }
+
+// Something that fades: the level that the cues give a channel, or a submaster's slider.
+pub type Control = channel(Size) | slider(Size)
+
+// Where an action sends a control, or none if it doesn't mention it.
+pub spec fn target(show: Show, action: Action, control: Control) -> Level? {
+  match (action, control) {
+    (:go(cue), :channel(channel)) => show.cues.get(cue)?.look.get(channel)
+    (:slide(moved, to, _), :slider(submaster)) if moved == submaster => to
+    else => none
+  }
+}
+
+// A control's fade once all of these changes have been made, each at its own start.
+pub spec fn fade_after(show: Show, changes: [Change], control: Control, rate: FrameRate) -> Fade {
+  last = changes.last() else return Fade {}
+  before = fade_after(show, changes[..changes.size - 1], control, rate)
+  after_change(before, target(show, last.action, control), last.start * rate, last.duration * rate)
+}
+
+// How many of a schedule's changes have started.
+pub spec fn started(changes: [Change], now: Ticks, rate: FrameRate) -> Int {
+  claim 0 <= result <= changes.size
+  claim every i in result..changes.size { now < changes[i].start * rate }
+  claim result == 0 or changes[result - 1].start * rate <= now
+
+  last = changes.last() else return 0
+  if last.start * rate <= now {
+    changes.size
+  } else {
+    started(changes[..changes.size - 1], now, rate)
+  }
+}
+
+pub spec fn level(
+  show: Show,
+  changes: [Change],
+  control: Control,
+  now: Ticks,
+  rate: FrameRate,
+) -> Level {
+  fade_after(show, changes[..started(changes, now, rate)], control, rate).level_at(now)
+}
+
+pub spec fn contribution(
+  show: Show,
+  changes: [Change],
+  submaster: Size,
+  channel: Size,
+  now: Ticks,
+  rate: FrameRate,
+) -> Level {
+  stored = show.submasters.get(submaster)?.look.get(channel) else return 0
+  scale(stored, level(show, changes, :slider(submaster), now, rate))
+}
+
+// The highest of what the cues and the first `count` submasters give a channel.
+pub spec fn highest(
+  show: Show,
+  changes: [Change],
+  channel: Size,
+  count: Size,
+  now: Ticks,
+  rate: FrameRate,
+) -> Level {
+  claim level(show, changes, :channel(channel), now, rate) <= result
+  claim every i in 0..count { contribution(show, changes, i, channel, now, rate) <= result }
+  claim result == level(show, changes, :channel(channel), now, rate)
+    or any i in 0..count { result == contribution(show, changes, i, channel, now, rate) }
+
+  if count == 0 { return level(show, changes, :channel(channel), now, rate) }
+  max(
+    highest(show, changes, channel, count - 1, now, rate),
+    contribution(show, changes, count - 1, channel, now, rate),
+  )
+}
+
+// Whether these are the levels that the dimmers put out.
+pub spec fn are_outputs(
+  levels: [Level],
+  show: Show,
+  changes: [Change],
+  now: Ticks,
+  rate: FrameRate,
+) -> Bool {
+  levels.size == show.channels.size and every channel in 0..levels.size {
+    requested = highest(show, changes, channel, show.submasters.size, now, rate)
+    levels[channel] == show.channels[channel].curve.output(requested)
+  }
+}
