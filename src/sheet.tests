@@ -4,7 +4,8 @@
 import ./cue_file
 import ./timeline_file
 
-// There are only a few times, so that fades often overlap and start together.
+// A show has only a few times, so that fades often overlap and start together. These lengths are
+// for the shows that are printed whole.
 table Time | millis: Int {
   zero     | 0
   instant  | 1
@@ -37,14 +38,26 @@ type Steps = List<Step> where it.size <= 12
 data ModelCurve { bottom: u16, knee: Knee, at_knee: u16, top: u16 }
 type Knee = Int where 0 < it < 65_535
 
+// A firing, a delay and a fade of this length end at a time that --from can still reach.
+type LongMillis = Int where 0 <= it <= timing.max_millis / 3
+
 data Model {
   cues: [ModelCue; 3],
   subs: [Levels; 2],
   curve_for_all: ModelCurve?,
   curve_for_c1: ModelCurve?,
   steps: Steps,
-  rate: Rate,
+  lengths: [LongMillis; 6],  // Of each Time.
+  fps: FrameRate,
 }
+
+fn Model.shortened(self, rate: Rate) -> Model {
+  var short = Model { ..self, fps: rate.fps }
+  for time in Time.all { short.lengths[Int(time)] = time.millis }
+  short
+}
+
+fn Model.millis(self, time: Time) -> LongMillis { @lengths[Int(time)] }
 
 // A fade of one channel or slider. Its times are in seconds, multiplied by 1000 and by the frame
 // rate.
@@ -52,7 +65,7 @@ data Move { start: Int, fired: Int, line: Int, length: Int, target: Int }
 
 fn Move.rank(self) -> (Int, Int, Int) { (@start, @fired, @line) }
 
-fn Model.time(self, time: Time) -> Int { time.millis * @rate.fps }
+fn Model.time(self, time: Time) -> Int { @millis(time) * @fps }
 
 fn Model.cue_moves(self, channel: Int) -> List<Move> {
   var moves = List<Move>()
@@ -82,7 +95,7 @@ fn reached(moves: [Move], now: Int) -> Int {
   latest = moves.filter(move => move.start <= now).max_by(move => move.rank()) else return 0
   if now >= latest.start + latest.length { return latest.target }
   from = reached(moves.filter(move => move.rank() < latest.rank()), latest.start)
-  from + (latest.target - from) * (now - latest.start) / latest.length
+  from + Int(i128(latest.target - from) * i128(now - latest.start) / i128(latest.length))
 }
 
 fn lands_at(moves: [Move]) -> Int {
@@ -127,11 +140,17 @@ fn Model.is_over(self, now: Int) -> Bool {
 
 fn seconds(millis: Int) -> Text { "{millis / 1000}.{(millis % 1000).zero_pad(3)}" }
 
-fn Model.sheet(self) -> Text {
-  var text = "frame,seconds,c0,c1,c2\n", frame = 0
+const header = "frame,seconds,c0,c1,c2\n"
+
+fn Model.row(self, frame: Int) -> Text {
+  levels = [0, 1, 2].map(channel => "{@level(channel, frame * 1000)}")
+  "{frame},{seconds(frame * 1000 / @fps)},{levels.join(",")}\n"
+}
+
+fn Model.sheet(self, first: Int = 0) -> Text {
+  var text: Text = header, frame = first
   loop {
-    levels = [0, 1, 2].map(channel => "{@level(channel, frame * 1000)}")
-    text.add("{frame},{seconds(frame * 1000 / @rate.fps)},{levels.join(",")}\n")
+    text.add(@row(frame))
     if @is_over(frame * 1000) { return text }
     frame += 1
   }
@@ -151,7 +170,9 @@ fn ModelCurve.rows(self) -> Text { "0 -> {@bottom}\n{@knee} -> {@at_knee}\n65535
 fn Model.cue_text(self) -> Text {
   var text = "channels c0 c1 c2\n"
   for number, cue in @cues {
-    text.add("cue q{number} delay {seconds(cue.delay.millis)} fade {seconds(cue.fade.millis)}\n")
+    text.add(
+      "cue q{number} delay {seconds(@millis(cue.delay))} fade {seconds(@millis(cue.fade))}\n"
+    )
     text.add(level_lines(cue.levels))
   }
 
@@ -164,9 +185,9 @@ fn Model.cue_text(self) -> Text {
 
 fn Model.timeline_text(self) -> Text {
   lines = @steps.map(step => match step {
-    :go(at, cue) => "{seconds(at.millis)} go q{cue}"
+    :go(at, cue) => "{seconds(@millis(at))} go q{cue}"
     :slide(at, sub, to, fade) =>
-      "{seconds(at.millis)} sub s{sub} @ {to} fade {seconds(fade.millis)}"
+      "{seconds(@millis(at))} sub s{sub} @ {to} fade {seconds(@millis(fade))}"
   })
 
   lines.join("\n")
@@ -184,26 +205,62 @@ fn real_sheet(model: Model, frames: Frames) -> Text {
   bytes.into_text_lossy()
 }
 
-test "the sheet matches the model" (model: Model) {
-  expect real_sheet(model, Frames { rate: model.rate.fps }) == model.sheet()
+test "the sheet matches the model" (long: Model, rate: Rate) {
+  model = long.shortened(rate)
+  expect real_sheet(model, Frames { rate: model.fps }) == model.sheet()
 }
 
 // Returns each row without its frame number.
 fn timed_rows(sheet: Str) -> List<Text> { sheet.lines().map(line => "{line.cut(',').1 else ""}") }
 
-test "a faster frame rate only adds frames in between" (model: Model) {
-  slow = timed_rows(real_sheet(model, Frames { rate: model.rate.fps }))
-  fast = timed_rows(real_sheet(model, Frames { rate: model.rate.fps * 3 }))
+test "a faster frame rate only adds frames in between" (long: Model, rate: Rate) {
+  model = long.shortened(rate)
+  slow = timed_rows(real_sheet(model, Frames { rate: model.fps }))
+  fast = timed_rows(real_sheet(model, Frames { rate: model.fps * 3 }))
 
   // The faster sheet may end sooner, so the slower one's last row is compared by its levels alone.
   for frame in 0..slow.size - 2 { expect slow[1 + frame] == fast[1 + frame * 3] }
   expect slow[slow.size - 1].cut(',').1 == fast[fast.size - 1].cut(',').1
 }
 
-test "skipping to a frame gives the levels that playing up to it does" (model: Model, time: Time) {
-  rate = model.rate.fps
+test "skipping to a frame gives the levels that playing up to it does" (
+  long: Model,
+  speed: Rate,
+  time: Time,
+) {
+  model = long.shortened(speed)
+  rate = model.fps
   played = real_sheet(model, Frames { rate, to: time.millis })
   skipped = real_sheet(model, Frames { rate, from: time.millis, to: time.millis })
   expect skipped.lines().size == 2
   expect skipped.lines().last() == played.lines().last()
+}
+
+// A time that's some way through a fade which may be in the show, give or take a few frames.
+data Probe { at: Time, delay: Time, fade: Time, sixteenths: Sixteenths, nudge: i8 }
+type Sixteenths = Int where 0 <= it <= 16
+
+fn Model.millis_at(self, probe: Probe) -> Millis {
+  time = @millis(probe.at) + @millis(probe.delay) + @millis(probe.fade) * probe.sixteenths / 16
+  (time + Int(probe.nudge)).clamp(0, timing.max_millis)
+}
+
+fn Model.frame_from(self, millis: Int) -> Int { (millis * @fps + 999) / 1000 }
+
+test "any part of a show of any length matches the model" (model: Model, probe: Probe, span: u8) {
+  to = model.millis_at(probe)
+  from = max(to - Int(span), 0)
+  var expected: Text = header
+  for frame in model.frame_from(from)..=model.frame_from(to) { expected.add(model.row(frame)) }
+  expect real_sheet(model, Frames { rate: model.fps, from, to }) == expected
+}
+
+test "a show of any length has the same levels at two rates" (
+  model: Model,
+  probe: Probe,
+  other: FrameRate,
+) {
+  time = model.millis_at(probe) / 1000 * 1000  // Every rate has a frame on each second.
+  expect timed_rows(real_sheet(model, Frames { rate: model.fps, from: time, to: time }))
+    == timed_rows(real_sheet(model, Frames { rate: other, from: time, to: time }))
 }

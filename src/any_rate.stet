@@ -1,0 +1,148 @@
+// Proves that the levels at a moment are the same at every frame rate.
+import ./fade { Fade, Ticks }
+import ./level { Level }
+import ./rules { Control, are_outputs, fade_after, highest, started }
+import ./schedule { Change }
+import ./show { Show }
+import ./timing { FrameRate }
+
+// A moment, which is `now / rate` milliseconds into the show.
+pub data Instant { now: Ticks, rate: FrameRate }
+
+pub spec fn coincide(a: Instant, b: Instant) -> Bool { a.now * b.rate == b.now * a.rate }
+
+pub proof fn outputs_agree(
+  show: Show,
+  changes: [Change],
+  a: Instant,
+  b: Instant,
+  at_a: [Level],
+  at_b: [Level],
+) {
+  require coincide(a, b)
+  require are_outputs(at_a, show, changes, a.now, a.rate)
+  require are_outputs(at_b, show, changes, b.now, b.rate)
+  claim at_a == at_b
+
+  prove every channel in 0..show.channels.size { at_a[channel] == at_b[channel] } by {
+    highest_agrees(show, changes, channel, show.submasters.size, a, b)
+  }
+}
+
+proof fn highest_agrees(
+  show: Show,
+  changes: [Change],
+  channel: Size,
+  n: Size,
+  a: Instant,
+  b: Instant,
+) {
+  require coincide(a, b)
+  claim highest(show, changes, channel, n, a.now, a.rate)
+    == highest(show, changes, channel, n, b.now, b.rate)
+
+  if n == 0 {
+    level_agrees(show, changes, :channel(channel), a, b)
+  } else {
+    level_agrees(show, changes, :slider(n - 1), a, b)
+    highest_agrees(show, changes, channel, n - 1, a, b)
+  }
+}
+
+proof fn level_agrees(show: Show, changes: [Change], control: Control, a: Instant, b: Instant) {
+  require coincide(a, b)
+  claim rules.level(show, changes, control, a.now, a.rate)
+    == rules.level(show, changes, control, b.now, b.rate)
+
+  started_agrees(changes, a, b)
+  made = changes[..started(changes, a.now, a.rate)]
+  fades_agree(show, made, control, a.rate, b.rate)
+  level_at_agrees(
+    fade_after(show, made, control, a.rate),
+    fade_after(show, made, control, b.rate),
+    a,
+    b,
+  )
+}
+
+proof fn started_agrees(changes: [Change], a: Instant, b: Instant) {
+  require coincide(a, b)
+  claim started(changes, a.now, a.rate) == started(changes, b.now, b.rate)
+
+  if changes.last() is some(last) {
+    started_agrees(changes[..changes.size - 1], a, b)
+    order_agrees(last.start * a.rate, last.start * b.rate, a, b)
+  }
+}
+
+// Whether `x`, in ticks of rate `a`, is the same fade as `y`, in ticks of rate `b`.
+spec fn is_same_fade(x: Fade, y: Fade, a: FrameRate, b: FrameRate) -> Bool {
+  x.from == y.from
+    and x.to == y.to
+    and x.start * b == y.start * a
+    and x.duration * b == y.duration * a
+}
+
+proof fn fades_agree(show: Show, changes: [Change], control: Control, a: FrameRate, b: FrameRate) {
+  claim is_same_fade(
+    fade_after(show, changes, control, a),
+    fade_after(show, changes, control, b),
+    a,
+    b,
+  )
+
+  if changes.last() is some(last) {
+    earlier = changes[..changes.size - 1]
+    fades_agree(show, earlier, control, a, b)
+    level_at_agrees(
+      fade_after(show, earlier, control, a),
+      fade_after(show, earlier, control, b),
+      Instant { now: last.start * a, rate: a },
+      Instant { now: last.start * b, rate: b },
+    )
+  }
+}
+
+// The same share of each fade's time has passed, so they round to the same level.
+proof fn level_at_agrees(x: Fade, y: Fade, a: Instant, b: Instant) {
+  require is_same_fade(x, y, a.rate, b.rate), coincide(a, b)
+  claim x.level_at(a.now) == y.level_at(b.now)
+
+  order_agrees(x.start, y.start, a, b)
+  order_agrees(x.start + x.duration, y.start + y.duration, a, b)
+  if x.start <= a.now < x.start + x.duration {
+    distance = (x.to - x.from).abs()
+    (moved_x, moved_y) = ((x.level_at(a.now) - x.from).abs(), (y.level_at(b.now) - y.from).abs())
+    (line_x, line_y) = (distance * (a.now - x.start), distance * (b.now - y.start))
+    floors_agree(line_x, x.duration, moved_x, line_y, y.duration, moved_y, a.rate, b.rate)
+  }
+}
+
+// p / q and r / s are equal fractions, and m and n are their whole parts.
+proof fn floors_agree(p: Int, q: Int, m: Int, r: Int, s: Int, n: Int, a: FrameRate, b: FrameRate) {
+  require p * b == r * a, q * b == s * a
+  require m * q <= p < (m + 1) * q, n * s <= r < (n + 1) * s
+  claim m == n
+
+  prove m * s <= r by {
+    scaling_keeps_order(m * q, p, b)
+    scaling_keeps_order(m * s, r, a)
+  }
+
+  prove n * q <= p by {
+    scaling_keeps_order(n * q, p, b)
+    scaling_keeps_order(n * s, r, a)
+  }
+
+  scaling_keeps_order(m, n + 1, s)
+  scaling_keeps_order(n, m + 1, q)
+}
+
+// `x` and `y` are one time, in the ticks of `a` and of `b`.
+proof fn order_agrees(x: Int, y: Int, a: Instant, b: Instant) {
+  require x * b.rate == y * a.rate, coincide(a, b)
+  claim (x <= a.now) == (y <= b.now)
+
+  scaling_keeps_order(x, a.now, b.rate)
+  scaling_keeps_order(y, b.now, a.rate)
+}
