@@ -1,0 +1,158 @@
+// Proves what one line of the timeline does to the lights, whatever else is in the show. Each proof
+// is about the line whose turn in the schedule is `turn`, and every line has a turn.
+import ./fade { Fade, Ticks }
+import ./level { Level }
+import ./rules { Control, fade_after, started, target }
+import ./schedule { Change, duration_of, goes_before, in_order, is_schedule, start_of }
+import ./show { Event, Show }
+import ./timing { FrameRate }
+
+// From the end of its delay until another line takes over, a firing fades from the level that the
+// earlier lines had reached, and lands exactly when its fade time is up.
+pub proof fn lands_on_time(
+  show: Show,
+  timeline: [Event],
+  changes: [Change],
+  turn: Size,
+  control: Control,
+  to: Level,
+  now: Ticks,
+  rate: FrameRate,
+) {
+  require is_schedule(changes, show, timeline), turn < changes.size
+
+  spec position = changes[turn].position
+  spec start = start_of(timeline[position], show) * rate
+  spec duration = duration_of(timeline[position], show) * rate
+
+  require target(show, timeline[position].action, control) == to, start <= now
+  require every other, event in timeline {
+    if goes_before(position, other, show, timeline) and start_of(event, show) * rate <= now {
+      target(show, event.action, control) is none
+    }
+  }
+
+  spec from = rules.level(show, changes[..turn], control, start, rate)
+  spec level = rules.level(show, changes, control, now, rate)
+  claim level == Fade { from, to, start, duration }.level_at(now)
+  claim if now >= start + duration { level == to }
+  claim if now < start + duration and from != to { level != to }
+
+  made = started(changes, now, rate)
+  prove in_order(changes)
+  prove every i in turn + 1..made { target(show, changes[i].action, control) is none } by {
+    scaling_keeps_order(changes[i].start, changes[made - 1].start, rate)
+  }
+
+  prove started(changes[..turn], start, rate) == turn
+  unmentioned(show, changes, turn + 1, made, control, rate)
+}
+
+// The audience sees no jump: where cues start, the level is the one that the changes which started
+// earlier would have given. Only a change that takes no time is let off.
+pub proof fn never_jumps(
+  show: Show,
+  changes: [Change],
+  earlier: Size,
+  control: Control,
+  now: Ticks,
+  rate: FrameRate,
+) {
+  require in_order(changes), earlier <= changes.size
+  require every i in 0..changes.size { (i < earlier) == (changes[i].start * rate < now) }
+  require every change in changes {
+    if change.start * rate == now and change.duration == 0 {
+      target(show, change.action, control) is none
+    }
+  }
+
+  claim rules.level(show, changes, control, now, rate)
+    == rules.level(show, changes[..earlier], control, now, rate)
+
+  made = started(changes, now, rate)
+  prove every i in earlier..made { changes[i].start * rate == now } by {
+    scaling_keeps_order(changes[i].start, changes[made - 1].start, rate)
+  }
+
+  taken_over_smoothly(show, changes, earlier, made, control, now, rate)
+}
+
+// A line may as well not be there while it's in its delay, and for whatever it doesn't mention.
+pub proof fn leaves_alone(
+  show: Show,
+  changes: [Change],
+  turn: Size,
+  control: Control,
+  now: Ticks,
+  rate: FrameRate,
+) {
+  require in_order(changes), turn < changes.size
+  require now < changes[turn].start * rate or target(show, changes[turn].action, control) is none
+  claim rules.level(show, changes, control, now, rate)
+    == rules.level(show, changes.without(turn), control, now, rate)
+
+  made = started(changes, now, rate)
+  rest = changes.without(turn)
+  if turn < made {
+    scaling_keeps_order(changes[turn].start, changes[made - 1].start, rate)
+    prove started(rest, now, rate) == made - 1
+    prove identical(rest[..made - 1], changes[..made].without(turn))
+    dropped(show, changes[..made], turn, control, rate)
+  } else {
+    prove started(rest, now, rate) == made
+    prove identical(rest[..made], changes[..made])
+  }
+}
+
+proof fn unmentioned(
+  show: Show,
+  changes: [Change],
+  low: Size,
+  high: Size,
+  control: Control,
+  rate: FrameRate,
+) {
+  require low <= high <= changes.size
+  require every i in low..high { target(show, changes[i].action, control) is none }
+  claim fade_after(show, changes[..high], control, rate)
+    == fade_after(show, changes[..low], control, rate)
+
+  if low < high { unmentioned(show, changes, low, high - 1, control, rate) }
+}
+
+proof fn taken_over_smoothly(
+  show: Show,
+  changes: [Change],
+  low: Size,
+  high: Size,
+  control: Control,
+  now: Ticks,
+  rate: FrameRate,
+) {
+  require low <= high <= changes.size
+  require every i in low..high {
+    changes[i].start * rate == now
+      and (changes[i].duration > 0 or target(show, changes[i].action, control) is none)
+  }
+
+  claim fade_after(show, changes[..high], control, rate).level_at(now)
+    == fade_after(show, changes[..low], control, rate).level_at(now)
+
+  if low < high {
+    taken_over_smoothly(show, changes, low, high - 1, control, now, rate)
+  }
+}
+
+proof fn dropped(show: Show, changes: [Change], turn: Size, control: Control, rate: FrameRate) {
+  require turn < changes.size, target(show, changes[turn].action, control) is none
+  claim fade_after(show, changes, control, rate)
+    == fade_after(show, changes.without(turn), control, rate)
+
+  last = changes.size - 1
+  if turn < last {
+    prove identical(changes.without(turn)[..last - 1], changes[..last].without(turn))
+    dropped(show, changes[..last], turn, control, rate)
+  } else {
+    prove identical(changes.without(turn), changes[..last])
+  }
+}
