@@ -125,6 +125,9 @@ fn raise(edit levels: List<Level>, look: Look, position: Level) {
 // Returns when the fades and sliders that are moving will all have landed.
 pub fn Desk.rests_at(self) -> Ticks {
   claim every fade in @fades + @sliders { fade.start + fade.duration <= result }
+  claim result == 0
+    or (any fade in @fades { fade.start + fade.duration == result })
+    or (any fade in @sliders { fade.start + fade.duration == result })
 
   (@fades + @sliders).map(fade => fade.start + fade.duration).max() else 0
 }

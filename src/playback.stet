@@ -78,8 +78,26 @@ pub fn Playback.levels_at(edit self, now: Ticks) -> List<Level> {
 // Returns when the last change has started and everything is at rest. A fade that's interrupted
 // never ends, so this has to play the rest of the show.
 pub fn Playback.end(take self) -> Ticks {
+  // The show is over then, and no sooner.
+  claim every now: Ticks {
+    rules.is_over(old @show, old @changes, now, old @rate) == (result <= now)
+  }
+
   last_start = ticks(@changes.last()?.start else 0, @rate)
+  prove every change in @changes { change.start * @rate <= last_start } by {
+    scaling_keeps_order(change.start, @changes[@changes.size - 1].start, @rate)
+  }
+
   @advance(last_start)
+  prove identical(@changes[..@made], @changes)
+  prove every now: Ticks {
+    if rules.is_over(@show, @changes, now, @rate) {
+      last_start <= now
+        and (every fade in @desk.fades { fade.start + fade.duration <= now })
+        and (every fade in @desk.sliders { fade.start + fade.duration <= now })
+    }
+  }
+
   max(last_start, @desk.rests_at())
 }
 

@@ -97,3 +97,63 @@ pub spec fn are_outputs(
     levels[channel] == show.channels[channel].curve.output(requested)
   }
 }
+
+spec fn has_landed(fade: Fade, now: Ticks) -> Bool { fade.start + fade.duration <= now }
+
+// Whether every change has started, and every channel's and slider's last fade has landed.
+pub spec fn is_over(show: Show, changes: [Change], now: Ticks, rate: FrameRate) -> Bool {
+  all_started = every change in changes { change.start * rate <= now }
+  channels_landed = every channel in 0..show.channels.size {
+    has_landed(fade_after(show, changes, :channel(channel), rate), now)
+  }
+
+  sliders_landed = every submaster in 0..show.submasters.size {
+    has_landed(fade_after(show, changes, :slider(submaster), rate), now)
+  }
+
+  all_started and channels_landed and sliders_landed
+}
+
+// Nothing is missed by stopping there, since no light ever changes again.
+pub proof fn stays_over(
+  show: Show,
+  changes: [Change],
+  end: Ticks,
+  later: Ticks,
+  rate: FrameRate,
+  at_end: [Level],
+  at_later: [Level],
+) {
+  require is_over(show, changes, end, rate), end <= later
+  require are_outputs(at_end, show, changes, end, rate)
+  require are_outputs(at_later, show, changes, later, rate)
+  claim at_end == at_later
+
+  prove started(changes, end, rate) == changes.size
+    and started(changes, later, rate) == changes.size
+  prove every channel in 0..show.channels.size { at_end[channel] == at_later[channel] } by {
+    highest_stays(show, changes, channel, show.submasters.size, end, later, rate)
+  }
+}
+
+proof fn highest_stays(
+  show: Show,
+  changes: [Change],
+  channel: Size,
+  n: Size,
+  end: Ticks,
+  later: Ticks,
+  rate: FrameRate,
+) {
+  require is_over(show, changes, end, rate), end <= later
+  require channel < show.channels.size, n <= show.submasters.size
+  claim highest(show, changes, channel, n, end, rate)
+    == highest(show, changes, channel, n, later, rate)
+
+  prove started(changes, end, rate) == changes.size
+    and started(changes, later, rate) == changes.size
+
+  if n > 0 {
+    highest_stays(show, changes, channel, n - 1, end, later, rate)
+  }
+}

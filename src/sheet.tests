@@ -264,3 +264,15 @@ test "a show of any length has the same levels at two rates" (
   expect timed_rows(real_sheet(model, Frames { rate: model.fps, from: time, to: time }))
     == timed_rows(real_sheet(model, Frames { rate: other, from: time, to: time }))
 }
+
+test "a show of any length ends on the model's last frame" (model: Model) {
+  // Searches for the first millisecond at which it's over.
+  var low = 0, high = timing.max_millis
+  while low < high {
+    middle = (low + high) / 2
+    if model.is_over(middle * model.fps) { high = middle } else { low = middle + 1 }
+  }
+
+  from = max(low - 2000 / model.fps, 0)
+  expect real_sheet(model, Frames { rate: model.fps, from }) == model.sheet(model.frame_from(from))
+}
