@@ -26,6 +26,7 @@ pub type Playback {
 pub fn Playback.new(take show: Show, timeline: [Event], rate: FrameRate) -> Playback {
   claim identical(result.show, old show) and result.rate == rate and result.made == 0
   claim schedule.is_schedule(result.changes, old show, timeline)
+  claim identical(result.changes, schedule.of(old show, timeline))
 
   Playback { changes: schedule.of(show, timeline), rate, desk: Desk.new(show), show }
 }

@@ -98,10 +98,10 @@ pub spec fn are_outputs(
   }
 }
 
-spec fn has_landed(fade: Fade, now: Ticks) -> Bool { fade.start + fade.duration <= now }
+spec fn has_landed(fade: Fade, now: Int) -> Bool { fade.start + fade.duration <= now }
 
 // Whether every change has started, and every channel's and slider's last fade has landed.
-pub spec fn is_over(show: Show, changes: [Change], now: Ticks, rate: FrameRate) -> Bool {
+pub spec fn is_over(show: Show, changes: [Change], now: Int, rate: FrameRate) -> Bool {
   all_started = every change in changes { change.start * rate <= now }
   channels_landed = every channel in 0..show.channels.size {
     has_landed(fade_after(show, changes, :channel(channel), rate), now)
