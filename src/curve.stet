@@ -10,9 +10,16 @@ pub type Curve { pub readonly rows: List<Row> }
     every j in i + 1..@rows.size { @rows[i].requested < @rows[j].requested }
   }
 
+spec fn rises_to_full(rows: [Row]) -> Bool {
+  rows.first()?.requested == 0
+    and rows.last()?.requested == full
+    and every i in 1..rows.size { rows[i - 1].requested < rows[i].requested }
+}
+
 // Returns none unless the requested levels rise from 0 to full, so that each level has one output.
 pub fn Curve.of(take rows: List<Row>) -> Curve? {
   claim if result is some(curve) { curve.rows == old rows }
+  claim (result is not none) == rises_to_full(old rows)
 
   if rows.first()?.requested != 0 or rows.last()?.requested != full { return none }
   for i in 1..rows.size {

@@ -46,6 +46,20 @@ fn mistake_in(file: cli.File, mistake: Mistake) -> Failure {
 }
 
 fn run(options: Options) {
+  // Nothing is printed until both files have been read without a mistake.
+  claim before io.with_stdout(_) { cue_file.parse returned _ and timeline_file.parse returned _ }
+  claim never uses Stdout except [io.with_stdout]
+  claim if succeeds { sheet.write.calls.size == 1 }
+
+  // The sheet is of what the files say, and has the frames that were asked for.
+  claim before sheet.write(shown, played, asked, _) {
+    (any cue_file.parse(_) returned parsed { identical(parsed, shown) })
+      and (any timeline_file.parse(_, _) returned parsed { parsed == played })
+      and asked.rate == options.fps
+      and asked.from == (options.from?.millis else 0)
+      and asked.to == options.to?.millis
+  }
+
   cue_text = read(options.cues)
   timeline_text = read(options.timeline)
   show = cue_file.parse(cue_text) catch e { fail mistake_in(options.cues, e) }

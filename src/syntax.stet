@@ -22,18 +22,54 @@ pub fn Line.words(self) -> List<Str> { @text.words().list() }
 
 pub fn Line.mistake(self, take message: Text) -> Mistake { Mistake { line: @number, message } }
 
+spec fn is_digits(text: [u8]) -> Bool {
+  text.size > 0 and every byte in text { '0' <= byte <= '9' }
+}
+
+// A word's value in thousandths, if it's digits with at most three of them after a point.
+spec fn spelled(word: [u8]) -> Int? {
+  (whole, after_point) = word.cut('.')
+  if not is_digits(whole) { return none }
+  fraction = after_point else return value_of_digits(whole, 10) * 1000
+  if not is_digits(fraction) or fraction.size > 3 { return none }
+  unit = if fraction.size == 1 { 100 } else if fraction.size == 2 { 10 } else { 1 }
+  value_of_digits(whole, 10) * 1000 + value_of_digits(fraction, 10) * unit
+}
+
 // Reads a number with up to three decimal places, exactly.
 fn thousandths(word: Str) -> Int? {
+  claim result
+    == if spelled(word) is some(value) and value <= Int.max_value() { value } else { none }
+
   (whole, after_point) = word.cut('.')
   fraction = after_point else "0"
   if whole.is_empty() or fraction.is_empty() or fraction.size > 3 { return none }
   Int.of(try "{whole}{fraction.pad_end(3, '0')}".to_u64())
 }
 
-pub fn parse_seconds(word: Str) -> Millis? { Millis.of(try thousandths(word)) }
+pub fn parse_seconds(word: Str) -> Millis? {
+  claim result == if spelled(word) is some(millis) and millis <= max_millis { millis } else { none }
+
+  Millis.of(try thousandths(word))
+}
 
 // A percentage is rounded to the nearest level, with halves going up.
 fn parse_level(word: Str) -> Level? {
+  claim if word.strip_suffix("%") is some(digits) {
+    if spelled(digits) is some(share) and share <= 100_000 {
+      result is some(level) and -50_000 < level * 100_000 - share * full <= 50_000
+    } else {
+      result is none
+    }
+  } else {
+    result
+      == if is_digits(word) and value_of_digits(word, 10) <= full {
+        value_of_digits(word, 10)
+      } else {
+        none
+      }
+  }
+
   percent = word.strip_suffix("%") else return Level.of(try word.to_u64())
   part = try thousandths(percent)
   if part > 100_000 { return none }
