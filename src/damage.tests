@@ -1,0 +1,167 @@
+// Damages a good pair of files in many ways. Each result has to be refused at the line where the
+// plain readers refuse it, or else be read just as they read it.
+import ./cue_file
+import ./plain_reader
+import ./sheet
+import ./show { Event, Show }
+import ./timeline_file
+import ./timing { max_millis }
+
+const good_cues = """
+  # A show with every part of the format.
+  channels 1 2 3
+  channels cyc a.b_c
+  cue 1 delay 0.25 fade 12 # slow
+    1-3 a.b_c @ 6553
+    cyc@12.5%
+  cue 11 fade 1000000000000 delay 2
+    2 @ 65535
+
+  cue out
+  sub 1
+    3-cyc @ 100%
+  sub 11
+  curve 2-3 cyc
+    0 -> 7
+    50%->25%
+    100% -> 0
+  curve
+    0% -> 0
+    65535 -> 100%
+  """
+
+const good_timeline = """
+  # Act one.
+  0 go 1 # on the knock
+  10.125 go 11
+
+  2 sub 1 @ 50%
+  1.5 sub 11@6553 fade 0.5
+  1000000000000 go out
+  """
+
+// What may be put into a file.
+const marks = " \t\n\r#@->.,%+016eé\u{0}\u{a0}\u{2028}\u{feff}"
+
+const phrases =
+  "\r\n|->|65536|99999999999999999999|channels|cue|sub|curve|delay|fade|go|cyc| fade 1| 2"
+
+const scraps: List<Text> = pieces(marks, :character) + phrases.split('|').map(phrase => "{phrase}")
+
+type Unit = character | word | line
+type Slip = drop | repeat | swap_with_next | cut_off | insert(Size) | replace(Size)
+
+data Damage { unit: Unit, at: u16, slip: Slip }
+type Damages = List<Damage> where it.size <= 4
+
+// Cuts a text into pieces that join up again. Words and the gaps between them are all pieces.
+fn pieces(text: Str, unit: Unit) -> List<Text> {
+  var found = List<Text>(), previous = '\n'
+  for char in text.chars {
+    begins = match unit {
+      :character => true
+      :word => found.is_empty() or char.is_space() != previous.is_space()
+      :line => previous == '\n'
+    }
+
+    if begins { found.push("") }
+    found[found.size - 1].push_char(char)
+    previous = char
+  }
+
+  found
+}
+
+fn slipped(take parts: List<Text>, at: Size, slip: Slip) -> Text {
+  match slip {
+    :drop => parts[at] = ""
+    :repeat => parts[at] = parts[at].repeat(2)
+    :swap_with_next => parts.swap(at, (at + 1) % parts.size)
+    :cut_off => parts.truncate(at)
+    :insert(scrap) => parts.insert(at, scraps[scrap % scraps.size])
+    :replace(scrap) => parts[at] = scraps[scrap % scraps.size]
+  }
+
+  parts.join("")
+}
+
+fn damaged(file: Str, damages: [Damage]) -> Text {
+  var text: Text = file
+  for damage in damages {
+    parts = pieces(text, damage.unit)
+    if not parts.is_empty() {
+      text = slipped(parts, Int(damage.at) % parts.size, damage.slip)
+    }
+  }
+
+  text
+}
+
+fn with_one_slip(file: Str, unit: Unit) -> List<Text> {
+  var slips: List<Slip> = [:drop, :repeat, :swap_with_next, :cut_off], files = List<Text>()
+  for scrap in 0..scraps.size { slips.extend([Slip.insert(scrap), :replace(scrap)]) }
+  parts = pieces(file, unit)
+  for at in 0..parts.size {
+    for slip in slips { files.push(slipped(parts, at, slip)) }
+  }
+
+  files
+}
+
+type Reading = wrong_cues(line: Int) | wrong_timeline(line: Int) | read(Show, List<Event>)
+
+fn real_reading(cues: Str, timeline: Str) -> Reading {
+  parsed = cue_file.parse(cues) catch e { return :wrong_cues(e.line) }
+  :read(parsed, timeline_file.parse(timeline, parsed) catch e { return :wrong_timeline(e.line) })
+}
+
+fn plain_reading(cues: Str, timeline: Str) -> Reading {
+  parsed = plain_reader.read_show(cues) catch e { return :wrong_cues(e.line) }
+  :read(parsed, plain_reader.read_timeline(timeline, parsed) catch e {
+    return :wrong_timeline(e.line)
+  })
+}
+
+// Returns whether the files were accepted. Those that are have to play to the latest time, too.
+fn check(cues: Str, timeline: Str) -> Bool {
+  reading = real_reading(cues, timeline)
+  expect (cues, timeline, reading) == (cues, timeline, plain_reading(cues, timeline))
+  :read(parsed, events) = reading else return false
+  var lines = 0
+  sheet.write(
+    parsed,
+    events,
+    sheet.Frames { rate: 1000, from: max_millis, to: max_millis },
+    _ => lines += 1,
+  )
+  expect lines == 2
+  true
+}
+
+test "the undamaged files are accepted" {
+  expect check(good_cues, good_timeline)
+  expect check(good_cues.replace("\n", "\r\n"), good_timeline.replace("\n", "\r\n"))
+}
+
+test "a cue file with one slip is refused at its line, or read as written" {
+  set_time_limit(120s)
+  files = with_one_slip(good_cues, each(Unit.all))
+  accepted = files.count(cues => check(cues, good_timeline))
+  expect 0 < accepted < files.size
+}
+
+test "a timeline with one slip is refused at its line, or read as written" {
+  set_time_limit(120s)
+  files = with_one_slip(good_timeline, each(Unit.all))
+  accepted = files.count(timeline => check(good_cues, timeline))
+  expect 0 < accepted < files.size
+}
+
+test "files with several slips are refused at their line, or read as written" (
+  in_cues: Damages,
+  in_timeline: Damages,
+) {
+  (cues, timeline) = (damaged(good_cues, in_cues), damaged(good_timeline, in_timeline))
+  _ = check(cues, timeline)
+  _ = check(good_cues, timeline)
+}

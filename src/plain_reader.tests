@@ -1,0 +1,179 @@
+// Slow readers for the two files, written from README.md and NOTES.md. They share no code with the
+// real ones, and only say which line is wrong.
+import ./curve { Curve, Row }
+import ./level { Level }
+import ./show { Channel, Cue, Event, Look, Show, Submaster }
+import ./timing { Millis }
+
+pub data Refused { line: Int }
+
+data Statement { line: Int, words: List<Text> }
+
+// `@` and `->` are words of their own, with or without spaces around them.
+fn statements(file: Str) -> List<Statement> {
+  var found = List<Statement>(), line = 0
+  unmarked = file.trim_prefix("\u{feff}").trim_prefix("\u{feff}")  // An editor may add a second.
+  for whole in unmarked.split('\n') {
+    line += 1
+    text = whole[..whole.find('#') else whole.size]
+    spaced = text.replace("@", " @ ").replace("->", " -> ")
+    if not text.is_blank() {
+      found.push(Statement { line, words: spaced.words().map(word => "{word}") })
+    }
+  }
+
+  found
+}
+
+fn Statement.insist(self, is_right: Bool) {
+  if not is_right { fail Refused { line: @line } }
+}
+
+// Reads digit by digit, in units of the last decimal place that's allowed.
+fn Statement.number(self, word: Str, places: Int, most: Int) -> Int {
+  var value = 0, decimals: Int? = none
+  for i, byte in word.bytes {
+    if byte == '.' and decimals is none and 0 < i < word.size - 1 {
+      decimals = 0
+    } else {
+      @insist('0' <= byte <= '9' and value <= most)
+      value = value * 10 + Int(byte - '0')
+      decimals = decimals.map(count => count + 1)
+    }
+  }
+
+  @insist(not word.is_empty() and (decimals else 0) <= places and value <= most)
+  value *= 10.pow(places - (decimals else 0))
+  @insist(value <= most)
+  value
+}
+
+fn Statement.time(self, word: Str) -> Millis { @number(word, 3, 10.pow(15)) }
+
+fn Statement.level(self, word: Str) -> Level {
+  if not word.ends_with("%") { return @number(word, 0, 65_535) }
+  exact = F64(@number(word[..word.size - 1], 3, 100_000)) * 65_535.0 / 100_000.0
+  exact.round().to_int() else panic("a level is finite")
+}
+
+fn Statement.position(self, name: Str, names: [Text]) -> Size {
+  names.find_where(known => known == name) else fail Refused { line: @line }
+}
+
+fn Statement.channels(self, words: [Text], declared: [Text]) -> List<Size> {
+  var found = List<Size>()
+  for word in words {
+    ends = word.split('-').map(name => @position(name, declared))
+    @insist(ends.size <= 2 and ends.is_sorted())
+    for channel in ends[0]..=ends[ends.size - 1] {
+      @insist(not found.has(channel))
+      found.push(channel)
+    }
+  }
+
+  found
+}
+
+// The word after `keyword` in a cue's heading, as a time.
+fn Statement.cue_time(self, keyword: Str) -> Millis {
+  for i in 2..@words.size by 2 {
+    if @words[i] == keyword { return @time(@words[i + 1]) }
+  }
+
+  0
+}
+
+const name_bytes = ascii_set("abcdefghijklmnopqrstuvwxyzABCDEFGHIJKLMNOPQRSTUVWXYZ0123456789_.")
+
+data PlainCurve { heading: Statement, channels: List<Size>, rows: List<Row> = [] }
+
+pub fn read_show(file: Str) -> Show {
+  var show = Show {}, declared = List<Text>(), curves = List<PlainCurve>(), heading = ""
+  for said in statements(file) {
+    (words, size) = (said.words, said.words.size)
+    if words.has("@") {
+      said.insist(size >= 3 and words[size - 2] == "@" and heading is "cue" | "sub")
+      edit look = if heading == "cue" {
+        show.cues[show.cues.size - 1].look
+      } else {
+        show.submasters[show.submasters.size - 1].look
+      }
+
+      for channel in said.channels(words[..size - 2], declared) {
+        said.insist(not look.has(channel))
+        look[channel] = said.level(words[size - 1])
+      }
+    } else if words.has("->") {
+      said.insist(size == 3 and words[1] == "->" and heading == "curve")
+      row = Row { requested: said.level(words[0]), output: said.level(words[2]) }
+      said.insist(curves[curves.size - 1].rows.all(above => above.requested < row.requested))
+      curves[curves.size - 1].rows.push(row)
+    } else {
+      heading = words[0]
+      match heading {
+        "channels" if size > 1 => for name in words[1..] {
+          said.insist(name.bytes.all(byte => name_bytes.has(byte)) and not declared.has(name))
+          declared.push(name)
+        }
+        "cue" if size % 2 == 0 => {
+          keywords = words[2..].chunks(2).map(pair => pair[0]).join(" ")
+          said.insist(keywords is "" | "delay" | "fade" | "delay fade" | "fade delay")
+          said.insist(show.cues.all(cue => cue.name != words[1]))
+          show.cues.push(Cue {
+            name: words[1],
+            delay: said.cue_time("delay"),
+            fade: said.cue_time("fade"),
+          })
+        }
+        "sub" if size == 2 => {
+          said.insist(show.submasters.all(submaster => submaster.name != words[1]))
+          show.submasters.push(Submaster { name: words[1] })
+        }
+        "curve" => {
+          channels = said.channels(words[1..], declared)
+          said.insist(
+            curves.all(
+              other => other.channels != channels
+                and not other.channels.any(channel => channels.has(channel))
+            )
+          )
+          curves.push(PlainCurve { heading: said, channels })
+        }
+        else => said.insist(false)
+      }
+    }
+  }
+
+  if declared.is_empty() { fail Refused { line: 1 } }
+  for table in curves {
+    table.heading.insist(
+      table.rows.first()?.requested == 0 and table.rows.last()?.requested == 65_535
+    )
+  }
+
+  show.channels = List.filled_by(declared.size, i => with_curve(declared[i], i, curves))
+  show
+}
+
+fn with_curve(name: Str, channel: Size, curves: [PlainCurve]) -> Channel {
+  own = curves.first_where(table => table.channels.has(channel))
+  chosen = (own else curves.first_where(table => table.channels.is_empty()))
+    else return Channel { name }
+  Channel { name, curve: Frozen.of(Curve.of(chosen.rows) else panic("its rows were checked")) }
+}
+
+pub fn read_timeline(file: Str, show: Show) -> List<Event> {
+  (cues, submasters) = (show.cues.map(cue => cue.name), show.submasters.map(sub => sub.name))
+  statements(file).map(said => {
+    words = said.words
+    at = said.time(words[0])
+    if words.size == 3 and words[1] == "go" {
+      return Event { at, action: :go(said.position(words[2], cues)) }
+    }
+
+    said.insist(words.size == 5 or (words.size == 7 and words[5] == "fade"))
+    said.insist(words[1] == "sub" and words[3] == "@")
+    fade = if words.size == 7 { said.time(words[6]) } else { 0 }
+    Event { at, action: :slide(said.position(words[2], submasters), said.level(words[4]), fade) }
+  })
+}
