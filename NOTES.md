@@ -34,5 +34,8 @@
 - There's always at least one frame, even if the timeline is empty or `--from` is past its end.
 - Names are case-sensitive. A cue's or a submaster's name is one word, with no `#`, `@` or `->`.
 - It's a mistake to repeat the name of a channel, a cue or a submaster, to give a channel two levels
-  in one cue or submaster, or to give it two curves of its own. Only the first mistake is reported.
+  in one cue or submaster, or to give it two curves of its own.
+- It's a mistake to break a line with a CR alone, or with Unicode's line or paragraph separator.
+- Only the first mistake that's found is reported. The cue file is read before the timeline. A file's
+  line endings are checked first, then its lines in order, and last that each curve runs from 0 to 100%.
 - A curve's outputs may fall, or begin above 0. The curve applies from frame 0, before any cue.

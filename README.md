@@ -60,7 +60,7 @@ curve lamp                   # this one is slow to come up
 
 A level is 0 to 65535, or a percentage: **`50` is nearly dark, and `50%` is half.** Times and
 percentages have up to three decimal places, and a time is at most 10^12 seconds. In both files, `#`
-begins a comment, and indentation doesn't matter.
+begins a comment, indentation doesn't matter, and lines end with LF or CR LF.
 
 ## The timeline
 ```

@@ -165,3 +165,15 @@ test "files with several slips are refused at their line, or read as written" (
   _ = check(cues, timeline)
   _ = check(good_cues, timeline)
 }
+
+// This doesn't rely on the plain readers, which could share a belief with the real ones.
+test "whatever a line ends with, the next one isn't lost in its comment" {
+  ending = each("\n", "\r\n", "\r", "\n\r", "\r\r\n", "\u{2028}", "\u{2029}")
+  cues = "channels a\ncue up # slowly{ending}a @ 5"
+  timeline = "# Act one.{ending}0 go up"
+  (plain_cues, plain_timeline) = ("channels a\ncue up\na @ 5", "0 go up")
+  meant = real_reading(plain_cues, plain_timeline)
+  ends_line = ending.has('\n')
+  expect real_reading(cues, plain_timeline) == if ends_line { meant } else { :wrong_cues(2) }
+  expect real_reading(plain_cues, timeline) == if ends_line { meant } else { :wrong_timeline(1) }
+}

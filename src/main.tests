@@ -130,6 +130,15 @@ test "a mistake is reported with its file and line, and no frames are printed" w
   })
 }
 
+test "a timeline whose lines end with CR alone isn't taken for one long comment" with scenarios {
+  with_files(overlapping_cues, "# Act one.\r0 go up\r", () => {
+    expect run_command("cues timeline") == CommandResult {
+      exit_code: 1,
+      stderr: "cuefade: timeline:1: lines must end with LF or CR LF\n",
+    }
+  })
+}
+
 test "a missing file or a wrong option exits with 2" with scenarios {
   with_files(overlapping_cues, "", () => {
     expect run_command("cues x")

@@ -15,6 +15,10 @@ fn statements(file: Str) -> List<Statement> {
   unmarked = file.trim_prefix("\u{feff}").trim_prefix("\u{feff}")  // An editor may add a second.
   for whole in unmarked.split('\n') {
     line += 1
+    if whole.trim().chars.any(char => char is '\r' | '\u{2028}' | '\u{2029}') {
+      fail Refused { line }
+    }
+
     text = whole[..whole.find('#') else whole.size]
     spaced = text.replace("@", " @ ").replace("->", " -> ")
     if not text.is_blank() {

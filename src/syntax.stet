@@ -8,9 +8,18 @@ pub data Mistake { line: Int, message: Text }
 // A line that says something, without its comment.
 pub data Line { number: Int, text: Str }
 
+// An editor may show these as the end of a line. A comment would run on past one, and hide a cue.
+fn has_other_line_break(line: Str) -> Bool {
+  line.has('\r') or line.contains("\u{2028}") or line.contains("\u{2029}")
+}
+
 pub fn lines(file: Str) -> List<Line> {
   var found = List<Line>()
   for index, whole in file.trim_prefix("\u{feff}").lines() {
+    if has_other_line_break(whole.trim()) {
+      fail Mistake { line: index + 1, message: "lines must end with LF or CR LF" }
+    }
+
     (text, _) = whole.cut('#')
     if not text.is_blank() { found.push(Line { number: index + 1, text }) }
   }
