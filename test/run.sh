@@ -32,3 +32,9 @@ expect_text err 'no such file or folder'
 
 expect_exit 0 "$PROGRAM" --help
 expect_text out usage
+
+# Only some systems have a device that's always full.
+if [ -c /dev/full ]; then
+  expect_exit 3 sh -c '"$0" cues timeline > /dev/full' "$PROGRAM"
+  expect_text err 'the output is incomplete'
+fi
