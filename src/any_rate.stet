@@ -44,6 +44,7 @@ proof fn highest_agrees(
   if n == 0 {
     level_agrees(show, changes, :channel(channel), a, b)
   } else {
+    // The last submaster's slider is in the same place, and the others agree by induction.
     level_agrees(show, changes, :slider(n - 1), a, b)
     highest_agrees(show, changes, channel, n - 1, a, b)
   }
@@ -69,10 +70,7 @@ proof fn started_agrees(changes: [Change], a: Instant, b: Instant) {
   require coincide(a, b)
   claim started(changes, a.now, a.rate) == started(changes, b.now, b.rate)
 
-  if changes.last() is some(last) {
-    started_agrees(changes[..changes.size - 1], a, b)
-    order_agrees(last.start * a.rate, last.start * b.rate, a, b)
-  }
+  if changes.last() is some(last) { started_agrees(changes[..changes.size - 1], a, b) }
 }
 
 // Whether `x`, in ticks of rate `a`, is the same fade as `y`, in ticks of rate `b`.
@@ -108,8 +106,6 @@ proof fn level_at_agrees(x: Fade, y: Fade, a: Instant, b: Instant) {
   require is_same_fade(x, y, a.rate, b.rate), coincide(a, b)
   claim x.level_at(a.now) == y.level_at(b.now)
 
-  order_agrees(x.start, y.start, a, b)
-  order_agrees(x.start + x.duration, y.start + y.duration, a, b)
   if x.start <= a.now < x.start + x.duration {
     distance = (x.to - x.from).abs()
     (moved_x, moved_y) = ((x.level_at(a.now) - x.from).abs(), (y.level_at(b.now) - y.from).abs())
@@ -124,25 +120,5 @@ proof fn floors_agree(p: Int, q: Int, m: Int, r: Int, s: Int, n: Int, a: FrameRa
   require m * q <= p < (m + 1) * q, n * s <= r < (n + 1) * s
   claim m == n
 
-  prove m * s <= r by {
-    scaling_keeps_order(m * q, p, b)
-    scaling_keeps_order(m * s, r, a)
-  }
-
-  prove n * q <= p by {
-    scaling_keeps_order(n * q, p, b)
-    scaling_keeps_order(n * s, r, a)
-  }
-
-  scaling_keeps_order(m, n + 1, s)
-  scaling_keeps_order(n, m + 1, q)
-}
-
-// `x` and `y` are one time, in the ticks of `a` and of `b`.
-proof fn order_agrees(x: Int, y: Int, a: Instant, b: Instant) {
-  require x * b.rate == y * a.rate, coincide(a, b)
-  claim (x <= a.now) == (y <= b.now)
-
-  scaling_keeps_order(x, a.now, b.rate)
-  scaling_keeps_order(y, b.now, a.rate)
+  prove m * s <= r by { scaling_keeps_order(m * q, p, b) }
 }

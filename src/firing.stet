@@ -40,11 +40,6 @@ pub proof fn lands_on_time(
 
   made = started(changes, now, rate)
   prove in_order(changes)
-  prove every i in turn + 1..made { target(show, changes[i].action, control) is none } by {
-    scaling_keeps_order(changes[i].start, changes[made - 1].start, rate)
-  }
-
-  prove started(changes[..turn], start, rate) == turn
   unmentioned(show, changes, turn + 1, made, control, rate)
 }
 
@@ -70,10 +65,6 @@ pub proof fn never_jumps(
     == rules.level(show, changes[..earlier], control, now, rate)
 
   made = started(changes, now, rate)
-  prove every i in earlier..made { changes[i].start * rate == now } by {
-    scaling_keeps_order(changes[i].start, changes[made - 1].start, rate)
-  }
-
   taken_over_smoothly(show, changes, earlier, made, control, now, rate)
 }
 
@@ -92,16 +83,7 @@ pub proof fn leaves_alone(
     == rules.level(show, changes.without(turn), control, now, rate)
 
   made = started(changes, now, rate)
-  rest = changes.without(turn)
-  if turn < made {
-    scaling_keeps_order(changes[turn].start, changes[made - 1].start, rate)
-    prove started(rest, now, rate) == made - 1
-    prove identical(rest[..made - 1], changes[..made].without(turn))
-    dropped(show, changes[..made], turn, control, rate)
-  } else {
-    prove started(rest, now, rate) == made
-    prove identical(rest[..made], changes[..made])
-  }
+  if turn < made { dropped(show, changes[..made], turn, control, rate) }
 }
 
 proof fn unmentioned(
@@ -149,10 +131,5 @@ proof fn dropped(show: Show, changes: [Change], turn: Size, control: Control, ra
     == fade_after(show, changes.without(turn), control, rate)
 
   last = changes.size - 1
-  if turn < last {
-    prove identical(changes.without(turn)[..last - 1], changes[..last].without(turn))
-    dropped(show, changes[..last], turn, control, rate)
-  } else {
-    prove identical(changes.without(turn), changes[..last])
-  }
+  if turn < last { dropped(show, changes[..last], turn, control, rate) }
 }

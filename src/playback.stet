@@ -66,7 +66,6 @@ pub fn Playback.levels_at(edit self, now: Ticks) -> List<Level> {
 
   @advance(now)
   requests = @desk.levels(@show.submasters, now)
-  prove @made == rules.started(@changes, now, @rate)
   prove every channel in 0..requests.size {
     requests[channel] == rules.highest(@show, @changes, channel, @show.submasters.size, now, @rate)
   } by {
@@ -85,23 +84,11 @@ pub fn Playback.end(take self) -> Ticks {
   }
 
   last_start = ticks(@changes.last()?.start else 0, @rate)
-  prove every change in @changes { change.start * @rate <= last_start } by {
-    scaling_keeps_order(change.start, @changes[@changes.size - 1].start, @rate)
-  }
-
   @advance(last_start)
-  prove identical(@changes[..@made], @changes)
-  prove every now: Ticks {
-    if rules.is_over(@show, @changes, now, @rate) {
-      last_start <= now
-        and (every fade in @desk.fades { fade.start + fade.duration <= now })
-        and (every fade in @desk.sliders { fade.start + fade.duration <= now })
-    }
-  }
-
   max(last_start, @desk.rests_at())
 }
 
+// The desk and the rules each pick the highest of the same contributions.
 proof fn desk_has_highest(playback: Playback, requested: Level, channel: Size, now: Ticks) {
   spec show = playback.show
 

@@ -129,8 +129,6 @@ pub proof fn stays_over(
   require are_outputs(at_later, show, changes, later, rate)
   claim at_end == at_later
 
-  prove started(changes, end, rate) == changes.size
-    and started(changes, later, rate) == changes.size
   prove every channel in 0..show.channels.size { at_end[channel] == at_later[channel] } by {
     highest_stays(show, changes, channel, show.submasters.size, end, later, rate)
   }

@@ -57,10 +57,6 @@ pub fn write<E>(show: Show, timeline: [Event], frames: Frames, add: fn([u8]) fai
 
   var playback = Playback.new(show, timeline, frames.rate)
   for frame in first..last + 1 {
-    invariant row.calls.size == frame - first
-    invariant identical(playback.show, show) and playback.rate == frames.rate
-    invariant identical(playback.changes, schedule.of(show, timeline))
-
     add(row(frame, frames.rate, playback.levels_at(frame_ticks(frame))))
   }
 }
@@ -81,9 +77,7 @@ fn row(frame: Size, rate: FrameRate, levels: [Level]) -> List<u8> {
   claim result == label(frame, rate) + cells(levels) + ['\n']
 
   millis = frame % rate * 1000 / rate
-  prove frame * 1000 / rate == frame / rate * 1000 + millis and 0 <= millis < 1000 by {
-    division_is_unique(frame * 1000, rate, frame / rate * 1000 + millis, frame % rate * 1000 % rate)
-  }
+  prove frame * 1000 / rate == frame / rate * 1000 + millis and 0 <= millis < 1000
 
   var bytes = "{frame},{frame / rate}.{millis.zero_pad(3)}".into_bytes()
   for i, level in levels {
