@@ -26,6 +26,7 @@
 - Firing a cue again, even while it's running, starts its whole fade afresh from the current levels.
 - A cue with no fade time counts as landed as it starts. So a cue that starts after it at the same
   moment fades from that cue's levels.
+- A fade that begins on its target still takes its whole time, so the sheet runs on until that's up.
 - A cue takes over from the cues' own level, before submasters and curves, even while a submaster is
   hiding it.
 - A takeover starts from a whole 16-bit level, so the old fade's fraction of a level is dropped.

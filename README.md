@@ -85,20 +85,43 @@ moves a submaster's slider, at once or with `fade SECONDS`. Channels and sliders
    curve is a straight line, rounded to the nearest level, with halves going up.
 
 ## What's proved and what's tested
+The proofs begin with the show and the timeline as they were read from the files, and end with the text
+of each row. src/rules.stet says what every level should be at any moment, and each row is proved to
+have those levels for its frame's exact time.
+
 Proved, for all inputs:
-- A fade is exactly on target once its time is up, and not before. It stays within one level of the
-  straight line, and never overshoots or turns back.
-- A cue takes each of its channels from the level that the old fade has reached, so nothing jumps
-  unless the fade time is 0. The other channels and the sliders are untouched.
-- Given the list of scheduled changes, a frame sees exactly those that have started, each made at its
-  own start. So its levels don't depend on which other frames were calculated.
-- A channel's output is its curve applied to the highest of the cues' level and each submaster's
-  contribution, and a contribution is the nearest level to the exact product.
-- A curve gives exactly its table's output at each row, and the nearest level to the line between rows.
+- **Firings.** Every line of the timeline takes effect once. A cue starts at its firing time plus its
+  delay, and lasts its fade time. Lines that start together go in the order they were fired, and then
+  in the order of the file.
+- **No jump.** A cue takes each of its channels from the level that the old fade has reached as the
+  delay ends, so the cues' level doesn't jump unless a fade time is 0.
+- **Nothing else is disturbed.** While a cue is in its delay, and on the channels and sliders that it
+  doesn't mention, the levels are what they'd be without it. Moving a slider never changes the cues' level.
+- **Landing.** Unless another line takes it over, a fade is exactly on target once its time is up, and
+  not before, if it had any way to go. It stays within one level of the straight line, and never
+  overshoots or turns back. That goes for sliders too.
+- **Submasters.** A channel's output is its curve applied to the highest of the cues' level and each
+  submaster's contribution, and a contribution is the nearest level to the exact product.
+- **Curves.** A curve gives exactly its table's output at each row, and the nearest level to the line
+  between rows.
+- **Frame rates.** A moment has the same levels at every frame rate, whichever other frames are printed.
+- **Frames.** There's a row for each frame, in order, from the first at or after `--from` to the first at
+  or after `--to`. With no `--to`, the last row is the first on which every line has started and
+  everything has landed, and no light would change after it. A row's text spells its frame, time and levels.
+- **Numbers.** A word is accepted as a time or a level exactly when it's well formed and in range, and
+  then has the value that's written, with a percentage rounded to the nearest level.
+- **Mistakes.** If either file's reader finds a mistake, nothing is printed on standard output.
 
-Only tested: reading the two files and reporting their mistakes, turning firing times, delays and the
-frame rate into that schedule, the order of simultaneous cues, choosing the first and last frames,
-and writing the CSV. The tests compare whole outputs with a slow, separate model on generated shows,
-and play a three-hour show of 512 channels, which takes about 8 seconds and 50 MB.
+Only tested:
+- **Reading the files:** splitting them into lines and words, giving each number and name to the right
+  cue, channel or curve, and finding each mistake and its line. The readers are compared with separate
+  plain ones on a pair of files that's damaged by single slips at every character, word and line, and
+  by generated mixes of those.
+- Reading the options, the CSV's header, getting the rows to standard output, the messages and the exit
+  codes.
+- That a run finishes. The proofs don't rule out a panic: array indexes, integer overflow and the rule
+  that playback never goes back are checked at run time, where the compiler hasn't settled them.
 
-Array indexes and integer overflow are checked at run time where the compiler hasn't ruled them out.
+The tests also compare the output with a slow, separate model: whole sheets of short generated shows,
+and parts of shows that last up to thousands of years, at any frame rate. A script plays a three-hour
+show of 512 channels, which takes about 10 seconds and 50 MB.
