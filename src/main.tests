@@ -139,6 +139,15 @@ test "a timeline whose lines end with CR alone isn't taken for one long comment"
   })
 }
 
+test "a cue named with a '#' doesn't lose its delay and its fade" with scenarios {
+  with_files("channels a\ncue LX#1 delay 1 fade 3\na @ 100%", "0 go LX#1", () => {
+    expect run_command("cues timeline") == CommandResult {
+      exit_code: 1,
+      stderr: "cuefade: cues:2: '#' can't be part of a word: put a space before a comment\n",
+    }
+  })
+}
+
 test "a missing file or a wrong option exits with 2" with scenarios {
   with_files(overlapping_cues, "", () => {
     expect run_command("cues x")
