@@ -3,7 +3,7 @@
 import ./cue_file
 import ./plain_reader
 import ./sheet
-import ./show { Event, Show }
+import ./show { Cue, Event, Show, Submaster }
 import ./timeline_file
 import ./timing { max_millis }
 
@@ -166,7 +166,50 @@ test "files with several slips are refused at their line, or read as written" (
   _ = check(good_cues, timeline)
 }
 
-// This doesn't rely on the plain readers, which could share a belief with the real ones.
+// The tests from here on don't rely on the plain readers, which could share a belief with the real
+// ones.
+
+test "a name is kept whole, with the times that follow it, or else it's refused" {
+  mark = Char(u8(each(33..127)))
+  name = each("{mark}a", "a{mark}", "a{mark}1")
+  cues = "channels c\ncue {name} delay 1 fade 3\nsub {name}"
+  match real_reading(cues, "0 go {name}") {
+    :read(parsed, events) => {
+      expect parsed.cues == [Cue { name, delay: 1000, fade: 3000 }]
+      expect parsed.submasters == [Submaster { name }]
+      expect events == [Event { at: 0, action: :go(0) }]
+    }
+    :wrong_cues(line) => expect line == 2 and mark is '#' | '@'
+    :wrong_timeline(_) => panic("the timeline can't name a cue that the cue file has")
+  }
+}
+
+// Returns the file once for each word outside its comments, with `extra` joined to that word's end.
+fn with_longer_word(file: Str, extra: Str) -> List<Text> {
+  parts = pieces(file, :word)
+  var files = List<Text>(), in_comment = false
+  for at, part in parts {
+    in_comment = part.starts_with("#") or (in_comment and not part.has('\n'))
+    if not in_comment and not part.is_blank() {
+      files.push(parts[..=at].join("") + extra + parts[at + 1..].join(""))
+    }
+  }
+
+  files
+}
+
+test "nothing that's joined to a word is ignored" {
+  extra = "{Char(u8(each(33..127)))}1"
+  meant = real_reading(good_cues, good_timeline)
+  for cues in with_longer_word(good_cues, extra) {
+    expect real_reading(cues, good_timeline) != meant
+  }
+
+  for timeline in with_longer_word(good_timeline, extra) {
+    expect real_reading(good_cues, timeline) != meant
+  }
+}
+
 test "whatever a line ends with, the next one isn't lost in its comment" {
   ending = each("\n", "\r\n", "\r", "\n\r", "\r\r\n", "\u{2028}", "\u{2029}")
   cues = "channels a\ncue up # slowly{ending}a @ 5"
