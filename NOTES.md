@@ -38,5 +38,6 @@
   in one cue or submaster, or to give it two curves of its own.
 - It's a mistake to break a line with a CR alone, or with Unicode's line or paragraph separator.
 - Only the first mistake that's found is reported. The cue file is read before the timeline. A file's
-  line endings are checked first, then its lines in order, and last that each curve runs from 0 to 100%.
+  line endings and where its comments begin are checked first, then its lines in order, and last that
+  each curve runs from 0 to 100%.
 - A curve's outputs may fall, or begin above 0. The curve applies from frame 0, before any cue.

@@ -60,7 +60,8 @@ curve lamp                   # this one is slow to come up
 
 A level is 0 to 65535, or a percentage: **`50` is nearly dark, and `50%` is half.** Times and
 percentages have up to three decimal places, and a time is at most 10^12 seconds. In both files, `#`
-begins a comment, indentation doesn't matter, and lines end with LF or CR LF.
+begins a comment at the start of a line or after a space, and is a mistake inside a word or at its end.
+Indentation doesn't matter, and lines end with LF or CR LF.
 
 ## The timeline
 ```

@@ -22,6 +22,8 @@ fn statements(file: Str) -> List<Statement> {
     text = whole[..whole.find('#') else whole.size]
     spaced = text.replace("@", " @ ").replace("->", " -> ")
     if not text.is_blank() {
+      first_with_hash = whole.words().first_where(word => word.has('#'))
+      if first_with_hash is some(marked) and not marked.starts_with("#") { fail Refused { line } }
       found.push(Statement { line, words: spaced.words().map(word => "{word}") })
     }
   }

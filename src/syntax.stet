@@ -20,8 +20,16 @@ pub fn lines(file: Str) -> List<Line> {
       fail Mistake { line: index + 1, message: "lines must end with LF or CR LF" }
     }
 
-    (text, _) = whole.cut('#')
-    if not text.is_blank() { found.push(Line { number: index + 1, text }) }
+    (text, comment) = whole.cut('#')
+    if text.is_blank() { continue }
+    line = Line { number: index + 1, text }
+
+    // In `cue LX#1 fade 3`, a comment would take the fade with it.
+    if comment is not none and text.trim_end() == text {
+      fail line.mistake("'#' can't be part of a word: put a space before a comment")
+    }
+
+    found.push(line)
   }
 
   found
