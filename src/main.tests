@@ -139,6 +139,16 @@ test "a timeline whose lines end with CR alone isn't taken for one long comment"
   })
 }
 
+test "a firing isn't lost in a comment that ends with a word processor's line break"
+    with scenarios {
+  with_files(overlapping_cues, "# Act one.\u{b}0 go up\n", () => {
+    expect run_command("cues timeline") == CommandResult {
+      exit_code: 1,
+      stderr: "cuefade: timeline:1: lines must end with LF or CR LF\n",
+    }
+  })
+}
+
 test "a cue named with a '#' doesn't lose its delay and its fade" with scenarios {
   with_files("channels a\ncue LX#1 delay 1 fade 3\na @ 100%", "0 go LX#1", () => {
     expect run_command("cues timeline") == CommandResult {
