@@ -1,5 +1,6 @@
 // Damages a good pair of files in many ways. Each result has to be refused at the line where the
 // plain readers refuse it, or else be read just as they read it.
+import unicode
 import ./cue_file
 import ./plain_reader
 import ./sheet
@@ -210,8 +211,21 @@ test "nothing that's joined to a word is ignored" {
   }
 }
 
+// All of Unicode's white space that doesn't just move along the line.
+fn line_breaks() -> List<Text> {
+  var found = List<Text>()
+  for code in 0..=0x10ffff {
+    char = Char.of(u32(code)) else continue
+    if char.is_space() and char != '\t' and unicode.category(char) != :space_separator {
+      found.push("{char}")
+    }
+  }
+
+  found
+}
+
 test "whatever a line ends with, the next one isn't lost in its comment" {
-  ending = each("\n", "\r\n", "\r", "\n\r", "\r\r\n", "\u{2028}", "\u{2029}")
+  ending = each(line_breaks() + ["\r\n", "\n\r", "\r\r\n"])
   cues = "channels a\ncue up # slowly{ending}a @ 5"
   timeline = "# Act one.{ending}0 go up"
   (plain_cues, plain_timeline) = ("channels a\ncue up\na @ 5", "0 go up")
