@@ -36,7 +36,8 @@
 - Names are case-sensitive. A cue's or a submaster's name is one word, with no `#`, `@` or `->`.
 - It's a mistake to repeat the name of a channel, a cue or a submaster, to give a channel two levels
   in one cue or submaster, or to give it two curves of its own.
-- It's a mistake to break a line with a CR alone, or with Unicode's line or paragraph separator.
+- It's a mistake to break a line with a CR alone, a vertical tab, a form feed, or Unicode's next-line,
+  line or paragraph separator. A form feed at the start or the end of a line is ignored.
 - Only the first mistake that's found is reported. The cue file is read before the timeline. A file's
   line endings and where its comments begin are checked first, then its lines in order, and last that
   each curve runs from 0 to 100%.

@@ -42,7 +42,7 @@ const good_timeline = """
   """
 
 // What may be put into a file.
-const marks = " \t\n\r#@->.,%+016eé\u{0}\u{a0}\u{2028}\u{feff}"
+const marks = " \t\n\r#@->.,%+016eé\u{0}\u{b}\u{c}\u{85}\u{a0}\u{2028}\u{feff}"
 
 const phrases =
   "\r\n|->|65536|99999999999999999999|channels|cue|sub|curve|delay|fade|go|cyc| fade 1| 2"

@@ -8,9 +8,10 @@ pub data Mistake { line: Int, message: Text }
 // A line that says something, without its comment.
 pub data Line { number: Int, text: Str }
 
-// An editor may show these as the end of a line. A comment would run on past one, and hide a cue.
+// Unicode's line breaks, apart from LF. An editor may show any of them as the end of a line, but a
+// comment would run on past it, and hide a cue.
 fn has_other_line_break(line: Str) -> Bool {
-  line.has('\r') or line.contains("\u{2028}") or line.contains("\u{2029}")
+  line.chars.any(char => char is '\u{b}' | '\u{c}' | '\r' | '\u{85}' | '\u{2028}' | '\u{2029}')
 }
 
 pub fn lines(file: Str) -> List<Line> {

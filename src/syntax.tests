@@ -4,6 +4,10 @@ test "blank lines, comments and a byte-order mark are skipped, and lines keep th
   expect found.map(line => line.words().join(" ")) == ["a b", "c"]
 }
 
+test "a page break between two lines is skipped" {
+  expect lines("a\u{c}\n\u{c}\n\u{c}b").map(line => line.words().join(" ")) == ["a", "b"]
+}
+
 test "a time is read exactly" (time: Millis) {
   expect parse_seconds("{time / 1000}.{(time % 1000).zero_pad(3)}") == time
 }
