@@ -31,7 +31,11 @@ Seconds is Shown {
 
 Seconds is FromText {
   misfit = "must be a time in seconds, such as 90 or 2.125"
-  fn read(text: Str) -> Seconds? { Seconds { millis: try syntax.parse_seconds(text) } }
+  fn read(text: Str) -> Seconds? {
+    claim result?.millis == syntax.parse_seconds(text)
+
+    Seconds { millis: try syntax.parse_seconds(text) }
+  }
 }
 
 // The ways that a run can fail. Each one holds the message for the user.

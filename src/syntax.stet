@@ -97,10 +97,14 @@ fn parse_level(word: Str) -> Level? {
 const seconds_help: Text = "seconds from 0 to {max_millis / 1000}, with at most 3 decimal places"
 
 pub fn Line.seconds(self, word: Str) -> Millis {
+  claim if succeeds { parse_seconds(word) == result } else { parse_seconds(word) is none }
+
   parse_seconds(word) else fail @mistake("'{word}' isn't a time: expected {seconds_help}")
 }
 
 pub fn Line.level(self, word: Str) -> Level {
+  claim if succeeds { parse_level(word) == result } else { parse_level(word) is none }
+
   parse_level(word)
     else fail @mistake("'{word}' isn't a level: expected 0 to {full}, or 0% to 100%")
 }
