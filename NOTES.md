@@ -6,6 +6,19 @@
   cancel the waiting cue instead.
 - **Is there one dimmer curve, or one for each dimmer?** SPEC.md speaks of "a dimmer curve". Here a
   show can have one for all channels, and give single channels their own.
+- **Should a cue with no fade time count when it loses to a simultaneous cue?** Here it does. Fire a
+  snap blackout and then a slow cue at the same moment, and the lights jump to black and fade up from
+  there. If the losing cue were dropped, they'd fade from where they were, with no jump.
+- **Should a takeover keep the old fade's fraction of a level?** Here it's dropped, which adds up if a
+  slow cue is fired over and over. A three-hour fade to full, fired each second, is at 3123 after ten
+  minutes, where exact arithmetic gives about 3542. Fired ten times a second, it never leaves 0.
+- **Should a comment need a space after its `#`?** Here it doesn't, so `cue LX #1 fade 3` is a cue `LX`
+  with no fade, and `curve #2` is a curve for all channels. Asking for the space would catch those, but
+  refuse comments such as `#slow`.
+- **Should a range of numbered channels go by number?** Here it goes by the order of declaration, so
+  after `channels 1 3 2 4`, `1-3` leaves out channel 2 with no warning.
+- **May a channel be called `frame` or `seconds`?** Here it may, and the CSV then has two columns of
+  that name, which can mislead a program that finds columns by name.
 
 ## Rules that must always hold
 1. **No jump.** A cue takes a channel over from the level that the old fade has reached as the delay

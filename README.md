@@ -100,7 +100,8 @@ Proved, for all inputs:
   doesn't mention, the levels are what they'd be without it. Moving a slider never changes the cues' level.
 - **Landing.** Unless another line takes it over, a fade is exactly on target once its time is up, and
   not before, if it had any way to go. It stays within one level of the straight line, and never
-  overshoots or turns back. That goes for sliders too.
+  overshoots or turns back. That goes for sliders too. It's about the fade itself: once a submaster
+  or a curve has rounded it, the printed level can reach its final value sooner.
 - **Submasters.** A channel's output is its curve applied to the highest of the cues' level and each
   submaster's contribution, and a contribution is the nearest level to the exact product.
 - **Curves.** A curve gives exactly its table's output at each row, and the nearest level to the line
@@ -125,4 +126,5 @@ Only tested:
 
 The tests also compare the output with a slow, separate model: whole sheets of short generated shows,
 and parts of shows that last up to thousands of years, at any frame rate. A script plays a three-hour
-show of 512 channels, which takes about 10 seconds and 50 MB.
+show of 512 channels, which takes about 10 seconds and 50 MB. Memory grows with the number of levels
+that the cues store: 1,000 cues that each set 16,384 channels take about 1.4 GB.
