@@ -19,6 +19,11 @@ fn expect_rows(arguments: Str, rows: [Str]) {
     == CommandResult { stdout: rows.join("\n") + "\n" }
 }
 
+fn expect_mistake(message: Str) {
+  expect run_command("cues timeline")
+    == CommandResult { exit_code: 1, stderr: "cuefade: {message}\n" }
+}
+
 const dawn_cues: [u8] = embed "../examples/dawn.cues"
 const dawn_timeline: [u8] = embed "../examples/dawn.timeline"
 const dawn_sheet: [u8] = embed "../examples/dawn.csv"
@@ -155,6 +160,60 @@ test "a cue named with a '#' doesn't lose its delay and its fade" with scenarios
       exit_code: 1,
       stderr: "cuefade: cues:2: '#' can't be part of a word: put a space before a comment\n",
     }
+  })
+}
+
+test "a range of numbers has a channel that was declared late" with scenarios {
+  with_files(
+    "channels 1 2 3 5 6\nchannels 4\ncue full fade 2\n  1-6 @ 100%\n",
+    "0 go full\n",
+    () => {
+      expect_rows("--fps 1", [
+        "frame,seconds,1,2,3,5,6,4",
+        "0,0.000,0,0,0,0,0,0",
+        "1,1.000,32767,32767,32767,32767,32767,32767",
+        "2,2.000,65535,65535,65535,65535,65535,65535",
+      ])
+    },
+  )
+}
+
+test "a range of numbers goes by value, and any other by declaration" with scenarios {
+  cues = """
+    channels 1 2 101 house 3 1.5 10 4 07 7
+    cue a
+      1-4 @ 1000
+    cue b
+      101-house @ 2000
+      7-10 @ 3000
+    """
+  with_files(cues, "0 go a\n1 go b\n", () => {
+    expect_rows("--fps 1", [
+      "frame,seconds,1,2,101,house,3,1.5,10,4,07,7",
+      "0,0.000,1000,1000,0,0,1000,0,0,1000,0,0",
+      "1,1.000,1000,1000,2000,2000,1000,0,3000,1000,3000,3000",
+    ])
+  })
+}
+
+test "a submaster's and a curve's ranges go by number too" with scenarios {
+  cues = """
+    channels 3 lamp 2 1
+    sub wash
+      1-3 @ 40000
+      lamp @ 20000
+    curve 2-3
+      0 -> 0
+      100% -> 0
+    """
+  with_files(cues, "0 sub wash @ 100%\n", () => {
+    expect_rows("--fps 1", ["frame,seconds,3,lamp,2,1", "0,0.000,0,20000,0,40000"])
+  })
+}
+
+test "a range of numbers can't fall, even if they were declared that way" with scenarios {
+  with_files("channels 3 2 1\ncue full\n  3-1 @ 100%\n", "0 go full\n", () => {
+    expect_mistake("cues:3: the range '3-1' runs backward")
   })
 }
 
