@@ -15,8 +15,6 @@
 - **Should a comment need a space after its `#`?** Here it doesn't, so `cue LX #1 fade 3` is a cue `LX`
   with no fade, and `curve #2` is a curve for all channels. Asking for the space would catch those, but
   refuse comments such as `#slow`.
-- **Should a range of numbered channels go by number?** Here it goes by the order of declaration, so
-  after `channels 1 3 2 4`, `1-3` leaves out channel 2 with no warning.
 - **May a channel be called `frame` or `seconds`?** Here it may, and the CSV then has two columns of
   that name, which can mislead a program that finds columns by name.
 
@@ -34,6 +32,8 @@
    and whichever other frames are printed.
 7. **A mistake in a file never becomes a wrong light.** It's reported with its line, and no frames
    are printed.
+8. **A range between two numbers goes by number.** It gives the same channels in whatever order they
+   were declared.
 
 ## Other rules
 - Firing a cue again, even while it's running, starts its whole fade afresh from the current levels.

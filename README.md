@@ -53,10 +53,17 @@ curve lamp                   # this one is slow to come up
   There can be several such lines. A name is made of ASCII letters, digits, `_` and `.`.
 - `cue NAME [delay SECONDS] [fade SECONDS]` begins a cue. Both times are 0 if they're left out.
 - `sub NAME` begins a submaster.
-- `CHANNEL... @ LEVEL` gives levels to the cue or submaster above it. `1-3` means the channels that
-  were declared from `1` through `3`.
+- `CHANNEL... @ LEVEL` gives levels to the cue or submaster above it.
 - `curve CHANNEL...` begins a dimmer curve. With no channels, it's for all those that have none of
   their own. Its rows are `REQUESTED -> OUTPUT`, and the requested levels rise from 0 to 100%.
+
+Wherever channels are listed, `FIRST-LAST` is a range. Both ends must be declared above it, and it
+can't run backward.
+- If both ends are only digits, it goes by number. `1-6` is every channel declared above whose name is
+  only digits, with a value from 1 to 6, in whatever order they were declared. It skips numbers that
+  aren't declared, and never has `house`, `2a` or `1.5`. `7` and `07` are two channels: a plain `7` is
+  just the one, but a range that covers 7 has both, even `7-7`.
+- Any other range, such as `3-lamp`, is the channels that were declared from the first through the last.
 
 A level is 0 to 65535, or a percentage: **`50` is nearly dark, and `50%` is half.** Times and
 percentages have up to three decimal places, and a time is at most 10^12 seconds. In both files, `#`

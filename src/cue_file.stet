@@ -1,4 +1,5 @@
 // Reads a cue file. README.md describes the format.
+import sorted { SortedMap }
 import ./curve { Curve, Row }
 import ./show { Channel, Cue, Look, Show, Submaster }
 import ./syntax { Line }
@@ -9,10 +10,14 @@ type Section = no_heading | cue(Size) | submaster(Size) | curve(Size)
 // A curve's rows so far, and the line of its heading.
 data Table { line: Int, rows: List<Row> = [] }
 
+// Sorts as a whole number does, however long: by how many digits it has, and then by those digits.
+type NumberKey = (Size, Text)
+
 type Reader {
   show: Show = Show {},
   section: Section = :no_heading,
   channel_positions: Map<Text, Size> = Map(),
+  numbered_channels: SortedMap<NumberKey, List<Size>> = SortedMap.new(),  // 7 and 07 share a key.
   cue_names: Set<Text> = Set(),
   submaster_names: Set<Text> = Set(),
   tables: List<Table> = [],
@@ -61,6 +66,13 @@ fn is_channel_name(name: Str) -> Bool {
   name.bytes.all(byte => byte.is_letter() or byte.is_digit() or byte is '_' | '.')
 }
 
+// Returns none unless the name is made only of digits.
+fn number_key(name: Str) -> NumberKey? {
+  if not name.bytes.all(byte => byte.is_digit()) { return none }
+  digits = name.trim_start_chars("0")
+  (digits.size, digits)
+}
+
 fn Reader.add_channels(edit self, line: Line, names: [Str]) {
   for name in names {
     if not is_channel_name(name) {
@@ -68,7 +80,9 @@ fn Reader.add_channels(edit self, line: Line, names: [Str]) {
     }
 
     if @channel_positions.has(name) { fail line.mistake("there's already a channel '{name}'") }
-    @channel_positions[name] = @show.channels.size
+    position = @show.channels.size
+    @channel_positions[name] = position
+    if number_key(name) is some(key) { @numbered_channels.get_or_insert(key, []).push(position) }
     @show.channels.push(Channel { name })
   }
 
@@ -101,15 +115,33 @@ fn Reader.channel(self, line: Line, name: Str) -> Size {
   @channel_positions.get(name) else fail line.mistake("no channel '{name}' is declared above")
 }
 
-// Returns the channels that the words name. A range follows the order of the declarations.
+// A range between two numbers goes by value, and any other by the order of the declarations. It's
+// empty only if it runs backward.
+fn Reader.range(self, line: Line, first_name: Str, last_name: Str) -> List<Size> {
+  (first, last) = (@channel(line, first_name), @channel(line, last_name))
+  var channels = List<Size>()
+  if number_key(first_name) is some(low) and number_key(last_name) is some(high) {
+    for entry in @numbered_channels.iter().at_least(low).at_most(high) {
+      channels.extend(entry.value)
+    }
+  } else {
+    for channel in first..=last { channels.push(channel) }
+  }
+
+  channels
+}
+
+// Returns the channels that the words name.
 fn Reader.select(self, line: Line, words: [Str]) -> List<Size> {
   var selected = List<Size>()
   for word in words {
-    (first_name, last_name) = word.cut('-')
-    first = @channel(line, first_name)
-    last = @channel(line, last_name else first_name)
-    if last < first { fail line.mistake("the range '{word}' runs backward") }
-    for channel in first..=last { selected.push(channel) }
+    if word.cut('-') is (first_name, some(last_name)) {
+      channels = @range(line, first_name, last_name)
+      if channels.is_empty() { fail line.mistake("the range '{word}' runs backward") }
+      selected.append(channels)
+    } else {
+      selected.push(@channel(line, word))
+    }
   }
 
   selected

@@ -49,6 +49,13 @@ test "mistakes in levels" {
   expect mistake_in("cue a\n1-3 @ 5\n2 @ 6") == "4: channel '2' already has a level here"
 }
 
+test "a range that covers 7 has 07 too, so neither can be set again" {
+  expect mistake_in("channels 7 07\ncue a\n7 @ 5\n07 @ 6") == "no mistake"
+  expect mistake_in("channels 7 07\ncue a\n7-7 @ 5\n07 @ 6")
+    == "5: channel '07' already has a level here"
+  expect mistake_in("cue a\n01-3 @ 5") == "3: no channel '01' is declared above"
+}
+
 test "a submaster holds the levels below it, and may share a cue's name" {
   show = parse("channels 1 2\ncue a\n1 @ 5\nsub a\n1-2 @ 9")
   expect show.cues == [Cue { name: "a", look: Map.of_pairs([(0, 5)]) }]

@@ -66,12 +66,28 @@ fn Statement.position(self, name: Str, names: [Text]) -> Size {
   names.find_where(known => known == name) else fail Refused { line: @line }
 }
 
+fn is_number(name: Str) -> Bool { name.bytes.all(byte => '0' <= byte <= '9') }
+
+// Numbers of one width compare as their text does.
+fn is_at_most(a: Str, b: Str) -> Bool { a.pad_start(b.size, '0') <= b.pad_start(a.size, '0') }
+
 fn Statement.channels(self, words: [Text], declared: [Text]) -> List<Size> {
   var found = List<Size>()
   for word in words {
-    ends = word.split('-').map(name => @position(name, declared))
-    @insist(ends.size <= 2 and ends.is_sorted())
-    for channel in ends[0]..=ends[ends.size - 1] {
+    names = word.split('-').list()
+    ends = names.map(name => @position(name, declared))
+    by_value = names.size == 2 and names.all(name => is_number(name))
+    @insist(
+      ends.size <= 2 and if by_value { is_at_most(names[0], names[1]) } else { ends.is_sorted() }
+    )
+    for channel, name in declared {
+      is_inside = if by_value {
+        is_number(name) and is_at_most(names[0], name) and is_at_most(name, names[1])
+      } else {
+        ends[0] <= channel <= ends[ends.size - 1]
+      }
+
+      if not is_inside { continue }
       @insist(not found.has(channel))
       found.push(channel)
     }
