@@ -163,6 +163,36 @@ test "a cue named with a '#' doesn't lose its delay and its fade" with scenarios
   })
 }
 
+const comment_help =
+  "'#' can't be part of a word: put a space before a comment's '#', and one after it"
+
+test "a '#' before a word doesn't swallow the rest of the line" with scenarios {
+  with_files("channels 1\ncue LX #1 fade 3\n  1 @ 100%\n", "0 go LX #1\n", () => {
+    expect_mistake("cues:2: {comment_help}")
+
+    write_file("cues", "channels 1 2\ncurve #2\n  0 -> 0\n  100% -> 0\n")
+    expect_mistake("cues:2: {comment_help}")
+
+    write_file("cues", "channels 1\ncue storm\n  1 @ 100%\n")
+    write_file("timeline", "# Act one\n0 go storm #2\n")
+    expect_mistake("timeline:2: {comment_help}")
+  })
+}
+
+test "a '#' that stands alone or begins its line makes a comment, which may have more"
+    with scenarios {
+  cues = "#rig\nchannels Frame frames #\ncue frame fade 2 # was LX #1\n"
+    + "  #Frame @ 100%\n  frames @ 1000\t#\tlow\n"
+  with_files(cues, "## Act one\n#0 go missing\n0 go frame # slow\n", () => {
+    expect_rows("--fps 1", [
+      "frame,seconds,Frame,frames",
+      "0,0.000,0,0",
+      "1,1.000,0,500",
+      "2,2.000,0,1000",
+    ])
+  })
+}
+
 test "a range of numbers has a channel that was declared late" with scenarios {
   with_files(
     "channels 1 2 3 5 6\nchannels 4\ncue full fade 2\n  1-6 @ 100%\n",
