@@ -199,8 +199,8 @@ fn with_longer_word(file: Str, extra: Str) -> List<Text> {
   files
 }
 
-test "nothing that's joined to a word is ignored" {
-  extra = "{Char(u8(each(33..127)))}1"
+test "nothing that's joined to a word is ignored, and nor is a word that follows it" {
+  extra = each("", " ") + "{Char(u8(each(33..127)))}1"
   meant = real_reading(good_cues, good_timeline)
   for cues in with_longer_word(good_cues, extra) {
     expect real_reading(cues, good_timeline) != meant

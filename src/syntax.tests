@@ -4,6 +4,34 @@ test "blank lines, comments and a byte-order mark are skipped, and lines keep th
   expect found.map(line => line.words().join(" ")) == ["a b", "c"]
 }
 
+// Every text of up to `most` characters from the alphabet.
+fn all_texts(alphabet: Str, most: Int) -> List<Text> {
+  if most == 0 { return [""] }
+  var texts: List<Text> = [""]
+  for rest in all_texts(alphabet, most - 1) {
+    for char in alphabet.chars { texts.push("{char}{rest}") }
+  }
+
+  texts
+}
+
+// Returns the words that are read from a file of one line, or none if it's refused.
+fn words_read(file: Str) -> Text? {
+  found = lines(file) catch _ { return none }
+  found.map(line => line.words().join(" ")).join("\n")
+}
+
+test "words are dropped only from a '#' that stands alone or begins its line" {
+  ending = each("", "\n", "\r\n")
+  for text in all_texts("#a@é \t", 6) {
+    words = text.words().list()
+    end = if text.trim().starts_with("#") { 0 } else { words.find("#") else words.size }
+    said = words[..end].join(" ")
+    expect (text, words_read(text + ending))
+      == (text, if said.has('#') { none } else { some(said) })
+  }
+}
+
 test "a page break between two lines is skipped" {
   expect lines("a\u{c}\n\u{c}\n\u{c}b").map(line => line.words().join(" ")) == ["a", "b"]
 }
