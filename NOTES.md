@@ -12,9 +12,6 @@
 - **Should a takeover keep the old fade's fraction of a level?** Here it's dropped, which adds up if a
   slow cue is fired over and over. A three-hour fade to full, fired each second, is at 3123 after ten
   minutes, where exact arithmetic gives about 3542. Fired ten times a second, it never leaves 0.
-- **Should a comment need a space after its `#`?** Here it doesn't, so `cue LX #1 fade 3` is a cue `LX`
-  with no fade, and `curve #2` is a curve for all channels. Asking for the space would catch those, but
-  refuse comments such as `#slow`.
 - **May a channel be called `frame` or `seconds`?** Here it may, and the CSV then has two columns of
   that name, which can mislead a program that finds columns by name.
 
@@ -34,6 +31,7 @@
    are printed.
 8. **A range between two numbers goes by number.** It gives the same channels in whatever order they
    were declared.
+9. **Only a `#` that stands alone, or begins its line, makes a comment.**
 
 ## Other rules
 - Firing a cue again, even while it's running, starts its whole fade afresh from the current levels.
@@ -51,6 +49,8 @@
   in one cue or submaster, or to give it two curves of its own.
 - It's a mistake to break a line with a CR alone, a vertical tab, a form feed, or Unicode's next-line,
   line or paragraph separator. A form feed at the start or the end of a line is ignored.
+- Words are separated by spaces and tabs. A no-break or other Unicode space will do after a comment's
+  `#`, but just before the `#` it's part of a word, and so a mistake.
 - Only the first mistake that's found is reported. The cue file is read before the timeline. A file's
   line endings and where its comments begin are checked first, then its lines in order, and last that
   each curve runs from 0 to 100%.

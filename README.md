@@ -66,9 +66,13 @@ can't run backward.
 - Any other range, such as `3-lamp`, is the channels that were declared from the first through the last.
 
 A level is 0 to 65535, or a percentage: **`50` is nearly dark, and `50%` is half.** Times and
-percentages have up to three decimal places, and a time is at most 10^12 seconds. In both files, `#`
-begins a comment at the start of a line or after a space, and is a mistake inside a word or at its end.
-Indentation doesn't matter, and lines end with LF or CR LF.
+percentages have up to three decimal places, and a time is at most 10^12 seconds. Indentation doesn't
+matter, and lines end with LF or CR LF.
+
+In both files, a line whose first visible character is `#` is a comment. After other words, a comment
+begins with a `#` that stands alone, with white space before it, and white space or the line's end after
+it. A comment may have more `#`s, but any other is a mistake, as in `LX#1`, `LX #1` or `fade 3 ## slow`.
+That can't catch everything: **`cue LX # 1 fade 3` is a cue `LX` and a comment,** so it has no fade.
 
 ## The timeline
 ```

@@ -154,17 +154,14 @@ test "a firing isn't lost in a comment that ends with a word processor's line br
   })
 }
 
-test "a cue named with a '#' doesn't lose its delay and its fade" with scenarios {
-  with_files("channels a\ncue LX#1 delay 1 fade 3\na @ 100%", "0 go LX#1", () => {
-    expect run_command("cues timeline") == CommandResult {
-      exit_code: 1,
-      stderr: "cuefade: cues:2: '#' can't be part of a word: put a space before a comment\n",
-    }
-  })
-}
-
 const comment_help =
   "'#' can't be part of a word: put a space before a comment's '#', and one after it"
+
+test "a cue named with a '#' doesn't lose its delay and its fade" with scenarios {
+  with_files("channels a\ncue LX#1 delay 1 fade 3\na @ 100%", "0 go LX#1", () => {
+    expect_mistake("cues:2: {comment_help}")
+  })
+}
 
 test "a '#' before a word doesn't swallow the rest of the line" with scenarios {
   with_files("channels 1\ncue LX #1 fade 3\n  1 @ 100%\n", "0 go LX #1\n", () => {

@@ -23,7 +23,11 @@ fn statements(file: Str) -> List<Statement> {
     spaced = text.replace("@", " @ ").replace("->", " -> ")
     if not text.is_blank() {
       first_with_hash = whole.words().first_where(word => word.has('#'))
-      if first_with_hash is some(marked) and not marked.starts_with("#") { fail Refused { line } }
+      if first_with_hash is some(marked) {
+        chars = marked.char_list()
+        if chars[0] != '#' or (chars.size > 1 and not chars[1].is_space()) { fail Refused { line } }
+      }
+
       found.push(Statement { line, words: spaced.words().map(word => "{word}") })
     }
   }

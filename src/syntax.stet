@@ -14,6 +14,11 @@ fn has_other_line_break(line: Str) -> Bool {
   line.chars.any(char => char is '\u{b}' | '\u{c}' | '\r' | '\u{85}' | '\u{2028}' | '\u{2029}')
 }
 
+// Whether a '#' between these two parts of a line is a word by itself.
+fn stands_alone(before: Str, after: Str) -> Bool {
+  before.trim_end() != before and after.first_chars(1).chars.all(char => char.is_space())
+}
+
 pub fn lines(file: Str) -> List<Line> {
   var found = List<Line>()
   for index, whole in file.trim_prefix("\u{feff}").lines() {
@@ -25,9 +30,11 @@ pub fn lines(file: Str) -> List<Line> {
     if text.is_blank() { continue }
     line = Line { number: index + 1, text }
 
-    // In `cue LX#1 fade 3`, a comment would take the fade with it.
-    if comment is not none and text.trim_end() == text {
-      fail line.mistake("'#' can't be part of a word: put a space before a comment")
+    // In `cue LX#1 fade 3` or `cue LX #1 fade 3`, a comment would take the fade with it.
+    if comment is some(after) and not stands_alone(text, after) {
+      fail line.mistake(
+        "'#' can't be part of a word: put a space before a comment's '#', and one after it"
+      )
     }
 
     found.push(line)

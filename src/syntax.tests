@@ -32,6 +32,11 @@ test "words are dropped only from a '#' that stands alone or begins its line" {
   }
 }
 
+test "a no-break space will do after a comment's '#', but before it, it's part of a word" {
+  expect words_read("a #\u{a0}slow") == "a"
+  expect words_read(each("a\u{a0}# slow", "a #\u{200b}1")) is none
+}
+
 test "a page break between two lines is skipped" {
   expect lines("a\u{c}\n\u{c}\n\u{c}b").map(line => line.words().join(" ")) == ["a", "b"]
 }
