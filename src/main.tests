@@ -244,6 +244,22 @@ test "a range of numbers can't fall, even if they were declared that way" with s
   })
 }
 
+test "a channel can't take a fixed column's name" with scenarios {
+  with_files("channels 1 2\nchannels door frame\ncue up\n  1 @ 100%\n", "0 go up\n", () => {
+    expect_mistake("cues:2: 'frame' can't name a channel: the sheet already has that column")
+
+    write_file("cues", "channels seconds\ncue up\n")
+    expect_mistake("cues:1: 'seconds' can't name a channel: the sheet already has that column")
+  })
+}
+
+test "cues and submasters may have those names, and channels may have similar ones" with scenarios {
+  cues = "channels Seconds frames\ncue seconds\nframes @ 5\nsub frame\nSeconds @ 7\nsub seconds"
+  with_files(cues, "0 go seconds\n0 sub frame @ 100%", () => {
+    expect_rows("", ["frame,seconds,Seconds,frames", "0,0.000,7,5"])
+  })
+}
+
 test "a missing file or a wrong option exits with 2" with scenarios {
   with_files(overlapping_cues, "", () => {
     expect run_command("cues x")
