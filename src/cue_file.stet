@@ -1,6 +1,7 @@
 // Reads a cue file. README.md describes the format.
 import sorted { SortedMap }
 import ./curve { Curve, Row }
+import ./sheet
 import ./show { Channel, Cue, Look, Show, Submaster }
 import ./syntax { Line }
 
@@ -26,6 +27,9 @@ type Reader {
 }
 
 pub fn parse(file: Str) -> Show {
+  // No two columns of the show's sheet have the same name.
+  claim if succeeds { sheet.column_names(result).all_distinct(name => name) }
+
   var reader = Reader {}
   for line in syntax.lines(file) { reader.read(line) }
   if reader.show.channels.is_empty() {

@@ -36,6 +36,13 @@ fn Frames.ends(self, show: Show, timeline: [Event]) -> (Size, Size) {
   (first_frame_from(start), first_frame_from(max(start, end)))
 }
 
+// The columns that come before the channels'.
+pub const fixed_columns: List<Text> = ["frame", "seconds"]
+
+pub fn column_names(show: Show) -> List<Text> {
+  fixed_columns + show.channels.map(channel => channel.name)
+}
+
 // Passes `add` a row at a time, so a long show takes no more memory than a short one.
 pub fn write<E>(show: Show, timeline: [Event], frames: Frames, add: fn([u8]) fails E) {
   // There's a row for each frame from the first to the last, in order.
@@ -53,7 +60,7 @@ pub fn write<E>(show: Show, timeline: [Event], frames: Frames, add: fn([u8]) fai
   }
 
   (first, last) = frames.ends(show, timeline)
-  add("frame,seconds,{show.channels.map(channel => channel.name).join(",")}\n")
+  add("{column_names(show).join(",")}\n")
 
   var playback = Playback.new(show, timeline, frames.rate)
   for frame in first..last + 1 {

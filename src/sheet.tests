@@ -2,6 +2,7 @@
 // no code with the program. The model keeps no state: it looks back through the timeline for each
 // level.
 import ./cue_file
+import ./syntax
 import ./timeline_file
 
 // A show has only a few times, so that fades often overlap and start together. These lengths are
@@ -208,6 +209,16 @@ fn real_sheet(model: Model, frames: Frames) -> Text {
 test "the sheet matches the model" (long: Model, rate: Rate) {
   model = long.shortened(rate)
   expect real_sheet(model, Frames { rate: model.fps }) == model.sheet()
+}
+
+test "no name in a printed header can be declared as another channel" {
+  cues = "channels 7 07 lamp\n"
+  var printed = List<u8>()
+  write(cue_file.parse(cues), [], Frames { rate: 1 }, piece => printed.extend(piece))
+  text = printed.into_text_lossy()
+  for name in text.lines()[0].split(',') {
+    expect cue_file.parse("{cues}channels {name}") fails syntax.Mistake { line: 2, .. }
+  }
 }
 
 // Returns each row without its frame number.
