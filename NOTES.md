@@ -12,8 +12,6 @@
 - **Should a takeover keep the old fade's fraction of a level?** Here it's dropped, which adds up if a
   slow cue is fired over and over. A three-hour fade to full, fired each second, is at 3123 after ten
   minutes, where exact arithmetic gives about 3542. Fired ten times a second, it never leaves 0.
-- **May a channel be called `frame` or `seconds`?** Here it may, and the CSV then has two columns of
-  that name, which can mislead a program that finds columns by name.
 
 ## Rules that must always hold
 1. **No jump.** A cue takes a channel over from the level that the old fade has reached as the delay
@@ -32,6 +30,7 @@
 8. **A range between two numbers goes by number.** It gives the same channels in whatever order they
    were declared.
 9. **Only a `#` that stands alone, or begins its line, makes a comment.**
+10. **No two columns of a sheet have the same name.**
 
 ## Other rules
 - Firing a cue again, even while it's running, starts its whole fade afresh from the current levels.

@@ -50,7 +50,8 @@ curve lamp                   # this one is slow to come up
 ```
 
 - `channels NAME...` declares channels, before they're used, in the order of the output's columns.
-  There can be several such lines. A name is made of ASCII letters, digits, `_` and `.`.
+  There can be several such lines. A name is made of ASCII letters, digits, `_` and `.`. It can't be
+  `frame` or `seconds`, which name the first two columns.
 - `cue NAME [delay SECONDS] [fade SECONDS]` begins a cue. Both times are 0 if they're left out.
 - `sub NAME` begins a submaster.
 - `CHANNEL... @ LEVEL` gives levels to the cue or submaster above it.
@@ -97,9 +98,9 @@ moves a submaster's slider, at once or with `fade SECONDS`. Channels and sliders
    curve is a straight line, rounded to the nearest level, with halves going up.
 
 ## What's proved and what's tested
-The proofs begin with the show and the timeline as they were read from the files, and end with the text
-of each row. src/rules.stet says what every level should be at any moment, and each row is proved to
-have those levels for its frame's exact time.
+Most of the proofs begin with the show and the timeline as they were read from the files, and end with
+the text of each row. src/rules.stet says what every level should be at any moment, and each row is
+proved to have those levels for its frame's exact time.
 
 Proved, for all inputs:
 - **Firings.** Every line of the timeline takes effect once. A cue starts at its firing time plus its
@@ -123,6 +124,8 @@ Proved, for all inputs:
   everything has landed, and no light would change after it. A row's text spells its frame, time and levels.
 - **Numbers.** A word is accepted as a time or a level exactly when it's well formed and in range, and
   then has the value that's written, with a percentage rounded to the nearest level.
+- **Columns.** A cue file that's accepted gives a list of column names that all differ. Printing that
+  list as the header is only tested.
 - **Mistakes.** If either file's reader finds a mistake, nothing is printed on standard output.
 
 Only tested:

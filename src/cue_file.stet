@@ -25,6 +25,10 @@ type Reader {
   own_tables: Map<Size, Size> = Map(),  // By channel.
   default_table: Size? = none,
 }
+  // Each channel has a name of its own, which isn't a fixed column's.
+  claim every position, channel in @show.channels {
+    @channel_positions.get(channel.name) == position and not sheet.fixed_columns.has(channel.name)
+  }
 
 pub fn parse(file: Str) -> Show {
   // No two columns of the show's sheet have the same name.
@@ -81,6 +85,10 @@ fn Reader.add_channels(edit self, line: Line, names: [Str]) {
   for name in names {
     if not is_channel_name(name) {
       fail line.mistake("'{name}' can't name a channel: use A to Z, a to z, digits, '_' and '.'")
+    }
+
+    if sheet.fixed_columns.has(name) {
+      fail line.mistake("'{name}' can't name a channel: the sheet already has that column")
     }
 
     if @channel_positions.has(name) { fail line.mistake("there's already a channel '{name}'") }
