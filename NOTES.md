@@ -1,18 +1,5 @@
 # Notes
 
-## Open questions
-- **Does a cue that's still in its delay survive a later cue?** SPEC.md doesn't say. Here it does: it
-  takes its channels when its delay ends, even from a cue that was fired after it. Some consoles
-  cancel the waiting cue instead.
-- **Is there one dimmer curve, or one for each dimmer?** SPEC.md speaks of "a dimmer curve". Here a
-  show can have one for all channels, and give single channels their own.
-- **Should a cue with no fade time count when it loses to a simultaneous cue?** Here it does. Fire a
-  snap blackout and then a slow cue at the same moment, and the lights jump to black and fade up from
-  there. If the losing cue were dropped, they'd fade from where they were, with no jump.
-- **Should a takeover keep the old fade's fraction of a level?** Here it's dropped, which adds up if a
-  slow cue is fired over and over. A three-hour fade to full, fired each second, is at 3123 after ten
-  minutes, where exact arithmetic gives about 3542. Fired ten times a second, it never leaves 0.
-
 ## Rules that must always hold
 1. **No jump.** A cue takes a channel over from the level that the old fade has reached as the delay
    ends. Until then, the old fade keeps running.
@@ -34,8 +21,10 @@
 
 ## Other rules
 - Firing a cue again, even while it's running, starts its whole fade afresh from the current levels.
-- A cue with no fade time counts as landed as it starts. So a cue that starts after it at the same
-  moment fades from that cue's levels.
+- A cue in its delay survives a later cue. It takes its channels when its delay ends, even from a cue
+  that was fired after it.
+- A cue with no fade time counts as landed as it starts, even when a simultaneous cue follows it. That
+  cue fades from its levels, which is how to snap to black and fade up.
 - A fade that begins on its target still takes its whole time, so the sheet runs on until that's up.
 - A cue takes over from the cues' own level, before submasters and curves, even while a submaster is
   hiding it.
@@ -53,4 +42,6 @@
 - Only the first mistake that's found is reported. The cue file is read before the timeline. A file's
   line endings and where its comments begin are checked first, then its lines in order, and last that
   each curve runs from 0 to 100%.
+- A show may have a curve for all channels, and curves for single ones. A channel's own curve replaces
+  the one for all.
 - A curve's outputs may fall, or begin above 0. The curve applies from frame 0, before any cue.

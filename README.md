@@ -90,6 +90,9 @@ moves a submaster's slider, at once or with `fade SECONDS`. Channels and sliders
 1. **Cues.** When a cue's delay ends, each channel that it mentions sets off in a straight line from
    the level that its old fade has reached. That happens at the exact time, even between frames. A
    fade is rounded toward its starting level, so it's never on target early. Sliders fade the same way.
+   A takeover starts from a whole level, so each one can lose a fraction of a level. That adds up when
+   a slow cue is fired over and over: a three-hour fade to full, fired each second, is at 3123 after
+   ten minutes and not about 3542, and fired ten times a second, it never leaves 0.
 2. **Simultaneous cues.** If delays end together, the cues start in the order they were fired, and
    then in the order of their lines. So the last one wins the channels that they share.
 3. **Submasters.** Each contributes its stored level times its slider, rounded to the nearest level.
