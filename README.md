@@ -127,6 +127,8 @@ Proved, for all inputs:
   everything has landed, and no light would change after it. A row's text spells its frame, time and levels.
 - **Numbers.** A word is accepted as a time or a level exactly when it's well formed and in range, and
   then has the value that's written, with a percentage rounded to the nearest level.
+- **Numbered channels.** A name counts as a number exactly when it's only digits, and such names compare
+  by value, however long they are. Gathering a range's channels is only tested.
 - **Columns.** A cue file that's accepted gives a list of column names that all differ. Printing that
   list as the header is only tested.
 - **Mistakes.** If either file's reader finds a mistake, nothing is printed on standard output.

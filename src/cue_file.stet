@@ -1,6 +1,7 @@
 // Reads a cue file. README.md describes the format.
 import sorted { SortedMap }
 import ./curve { Curve, Row }
+import ./number_key { NumberKey }
 import ./sheet
 import ./show { Channel, Cue, Look, Show, Submaster }
 import ./syntax { Line }
@@ -10,9 +11,6 @@ type Section = no_heading | cue(Size) | submaster(Size) | curve(Size)
 
 // A curve's rows so far, and the line of its heading.
 data Table { line: Int, rows: List<Row> = [] }
-
-// Sorts as a whole number does, however long: by how many digits it has, and then by those digits.
-type NumberKey = (Size, Text)
 
 type Reader {
   show: Show = Show {},
@@ -74,13 +72,6 @@ fn is_channel_name(name: Str) -> Bool {
   name.bytes.all(byte => byte.is_letter() or byte.is_digit() or byte is '_' | '.')
 }
 
-// Returns none unless the name is made only of digits.
-fn number_key(name: Str) -> NumberKey? {
-  if not name.bytes.all(byte => byte.is_digit()) { return none }
-  digits = name.trim_start_chars("0")
-  (digits.size, digits)
-}
-
 fn Reader.add_channels(edit self, line: Line, names: [Str]) {
   for name in names {
     if not is_channel_name(name) {
@@ -94,7 +85,7 @@ fn Reader.add_channels(edit self, line: Line, names: [Str]) {
     if @channel_positions.has(name) { fail line.mistake("there's already a channel '{name}'") }
     position = @show.channels.size
     @channel_positions[name] = position
-    if number_key(name) is some(key) { @numbered_channels.get_or_insert(key, []).push(position) }
+    if number_key.of(name) is some(key) { @numbered_channels.get_or_insert(key, []).push(position) }
     @show.channels.push(Channel { name })
   }
 
@@ -132,7 +123,7 @@ fn Reader.channel(self, line: Line, name: Str) -> Size {
 fn Reader.range(self, line: Line, first_name: Str, last_name: Str) -> List<Size> {
   (first, last) = (@channel(line, first_name), @channel(line, last_name))
   var channels = List<Size>()
-  if number_key(first_name) is some(low) and number_key(last_name) is some(high) {
+  if number_key.of(first_name) is some(low) and number_key.of(last_name) is some(high) {
     for entry in @numbered_channels.iter().at_least(low).at_most(high) {
       channels.extend(entry.value)
     }
