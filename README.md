@@ -127,8 +127,10 @@ Proved, for all inputs:
   everything has landed, and no light would change after it. A row's text spells its frame, time and levels.
 - **Numbers.** A word is accepted as a time or a level exactly when it's well formed and in range, and
   then has the value that's written, with a percentage rounded to the nearest level.
-- **Numbered channels.** A name counts as a number exactly when it's only digits, and such names compare
-  by value, however long they are. Gathering a range's channels is only tested.
+- **Ranges of numbers.** Given two declared ends that are only digits, the reader finds exactly the
+  channels declared so far whose names are only digits, with values from the first to the last, however
+  long the names and in whatever order they came. Splitting the range at its `-`, refusing one that runs
+  backward and giving those channels their level or curve are only tested, as are the other ranges.
 - **Columns.** A cue file that's accepted gives a list of column names that all differ. Printing that
   list as the header is only tested.
 - **Mistakes.** If either file's reader finds a mistake, nothing is printed on standard output.
@@ -137,7 +139,8 @@ Only tested:
 - **Reading the files:** splitting them into lines and words, giving each number and name to the right
   cue, channel or curve, and finding each mistake and its line. The readers are compared with separate
   plain ones on a pair of files that's damaged by single slips at every character, word and line, and
-  by generated mixes of those.
+  by generated mixes of those. Ranges are also tried among channels that are declared in generated
+  orders, and the rule for `#` on every short line from a small alphabet.
 - Reading the options, the CSV's header, getting the rows to standard output, the messages and the exit
   codes.
 - That a run finishes. The proofs don't rule out a panic: array indexes, integer overflow and the rule

@@ -28,6 +28,23 @@ type Reader {
     @channel_positions.get(channel.name) == position and not sheet.fixed_columns.has(channel.name)
   }
 
+  claim @has_numbers_filed()
+
+// Every numbered channel is filed under its own key, and nothing else is filed.
+spec fn Reader.has_numbers_filed(self) -> Bool {
+  @numbered_channels.is_valid()
+    and (every position, channel in @show.channels {
+      if number_key.of(channel.name) is some(key) {
+        @numbered_channels.get(key) is some(positions) and positions.has(position)
+      }
+    })
+    and every entry in @numbered_channels.entries() {
+      every position in entry.value {
+        position < @show.channels.size and number_key.of(@show.channels[position].name) == entry.key
+      }
+    }
+}
+
 pub fn parse(file: Str) -> Show {
   // No two columns of the show's sheet have the same name.
   claim if succeeds { sheet.column_names(result).all_distinct(name => name) }
@@ -74,6 +91,8 @@ fn is_channel_name(name: Str) -> Bool {
 
 fn Reader.add_channels(edit self, line: Line, names: [Str]) {
   for name in names {
+    invariant @has_numbers_filed()
+
     if not is_channel_name(name) {
       fail line.mistake("'{name}' can't name a channel: use A to Z, a to z, digits, '_' and '.'")
     }
@@ -85,7 +104,10 @@ fn Reader.add_channels(edit self, line: Line, names: [Str]) {
     if @channel_positions.has(name) { fail line.mistake("there's already a channel '{name}'") }
     position = @show.channels.size
     @channel_positions[name] = position
-    if number_key.of(name) is some(key) { @numbered_channels.get_or_insert(key, []).push(position) }
+    if number_key.of(name) is some(key) {
+      _ = @numbered_channels.put(key, (@numbered_channels.get(key) else []) + [position])
+    }
+
     @show.channels.push(Channel { name })
   }
 
@@ -121,10 +143,30 @@ fn Reader.channel(self, line: Line, name: Str) -> Size {
 // A range between two numbers goes by value, and any other by the order of the declarations. It's
 // empty only if it runs backward.
 fn Reader.range(self, line: Line, first_name: Str, last_name: Str) -> List<Size> {
+  claim succeeds == (@channel_positions.has(first_name) and @channel_positions.has(last_name))
+  claim if succeeds
+      and number_key.of(first_name) is some(low)
+      and number_key.of(last_name) is some(high) {
+    every position, channel in @show.channels {
+      result.has(position) == (number_key.of(channel.name) is some(key) and low <= key <= high)
+    }
+  }
+
   (first, last) = (@channel(line, first_name), @channel(line, last_name))
   var channels = List<Size>()
   if number_key.of(first_name) is some(low) and number_key.of(last_name) is some(high) {
-    for entry in @numbered_channels.iter().at_least(low).at_most(high) {
+    between = @numbered_channels.iter().at_least(low).at_most(high)
+    spec all = between.entries()
+    for at, entry in between {
+      invariant _rest.is_valid() and at <= all.size and _rest.remaining() == all[at..]
+      invariant every position in channels {
+        any i in 0..at { all[i].value.has(position) }
+      }
+
+      invariant every i in 0..at {
+        every position in all[i].value { channels.has(position) }
+      }
+
       channels.extend(entry.value)
     }
   } else {
