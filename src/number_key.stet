@@ -48,12 +48,5 @@ proof fn unpadded_digits_sort_by_value(a: [u8], b: [u8]) {
   one_decimal(b)
   if a.size > 0 and b.size > 0 {
     unpadded_digits_sort_by_value(a[..a.size - 1], b[..b.size - 1])
-    if a.size == b.size {
-      if a[..a.size - 1] == b[..b.size - 1] {
-        less_past(a, b, a.size - 1)
-      } else {
-        less_before(a, b, a.size - 1)
-      }
-    }
   }
 }
