@@ -1,11 +1,11 @@
 # Notes
 
 ## Rules that must always hold
-1. **No jump.** A cue takes a channel over from the level that the old fade has reached as the delay
-   ends. Until then, the old fade keeps running.
+1. **No jump.** Whichever times a channel gets, its old fade runs on until its own delay ends, and it
+   sets off from the level reached then.
 2. **A cue leaves other channels alone.** Those that it doesn't mention carry on undisturbed.
 3. **A fade lands on target and on time.** If nothing interrupts it, it's exactly on its target when
-   its time is up, and not before, however long it lasts. It never overshoots or turns back.
+   its own fade time is up, and not before, however long it lasts. It never overshoots or turns back.
 4. **The highest contribution wins.** A channel asks for the highest of what the cues and each
    submaster give it, and a submaster never changes what the cues are doing underneath.
 5. **The dimmer curve has the last word.** It's applied once, to the winning level, and gives exactly
@@ -18,11 +18,13 @@
    were declared.
 9. **Only a `#` that stands alone, or begins its line, makes a comment.**
 10. **No two columns of a sheet have the same name.**
+11. **A cue never raises a channel in its down fade time, or lowers one in its up time.**
+12. **Follow-ons give exactly the sheet that writing out their firings by hand would.**
 
 ## Other rules
 - Firing a cue again, even while it's running, starts its whole fade afresh from the current levels.
-- A cue in its delay survives a later cue. It takes its channels when its delay ends, even from a cue
-  that was fired after it.
+- A channel that's waiting for a cue survives later cues. It's taken over when its own delay ends, even
+  from a cue that was fired afterward.
 - A cue with no fade time counts as landed as it starts, even when a simultaneous cue follows it. That
   cue fades from its levels, which is how to snap to black and fade up.
 - A fade that begins on its target still takes its whole time, so the sheet runs on until that's up.
@@ -40,8 +42,12 @@
 - Words are separated by spaces and tabs. A no-break or other Unicode space will do after a comment's
   `#`, but just before the `#` it's part of a word, and so a mistake.
 - Only the first mistake that's found is reported. The cue file is read before the timeline. A file's
-  line endings and where its comments begin are checked first, then its lines in order, and last that
-  each curve runs from 0 to 100%.
+  line endings and where its comments begin are checked first, then its lines in order. Last in the cue
+  file come each curve's running from 0 to 100%, then unknown NEXTs, and then loops of follow-ons.
+- An unknown NEXT is reported at the heading that names it, and a loop at the file's first heading
+  that's in one. A follow-on after 10^12 seconds is reported at the timeline line that began its chain.
+- It's a mistake to give `delay`, `fade` or `follow` twice on a line, a time on a submaster's stored
+  level, `follow` on a level's line, or a split time after `follow` or in the timeline.
 - A show may have a curve for all channels, and curves for single ones. A channel's own curve replaces
   the one for all.
 - A curve's outputs may fall, or begin above 0. The curve applies from frame 0, before any cue.
