@@ -1,10 +1,12 @@
 // Reads a cue file. README.md describes the format.
+import graph { Graph }
 import sorted { SortedMap }
 import ./curve { Curve, Row }
 import ./number_key { NumberKey }
 import ./sheet
-import ./show { Channel, Cue, Look, Show, Submaster }
+import ./show { Channel, Cue, Follow, Look, Show, Submaster }
 import ./syntax { Line }
+import ./timing { Millis }
 
 // The heading that the lines being read belong to.
 type Section = no_heading | cue(Size) | submaster(Size) | curve(Size)
@@ -12,12 +14,16 @@ type Section = no_heading | cue(Size) | submaster(Size) | curve(Size)
 // A curve's rows so far, and the line of its heading.
 data Table { line: Int, rows: List<Row> = [] }
 
+// A follow-on as its cue's heading gives it, since the next cue may be declared below.
+data NamedFollow { line: Int, cue: Size, after: Millis, next: Text }
+
 type Reader {
   show: Show = Show {},
   section: Section = :no_heading,
   channel_positions: Map<Text, Size> = Map(),
   numbered_channels: SortedMap<NumberKey, List<Size>> = SortedMap.new(),  // 7 and 07 share a key.
-  cue_names: Set<Text> = Set(),
+  cue_positions: Map<Text, Size> = Map(),
+  follows: List<NamedFollow> = [],
   submaster_names: Set<Text> = Set(),
   tables: List<Table> = [],
   own_tables: Map<Size, Size> = Map(),  // By channel.
@@ -59,6 +65,8 @@ pub fn parse(file: Str) -> Show {
   }
 
   reader.assign_curves()
+  reader.assign_follows()
+  reader.refuse_loops()
   reader.show
 }
 
@@ -114,19 +122,44 @@ fn Reader.add_channels(edit self, line: Line, names: [Str]) {
   @section = :no_heading
 }
 
-fn Reader.add_cue(edit self, line: Line, name: Str, times: [Str]) {
-  if @cue_names.has(name) { fail line.mistake("there's already a cue '{name}'") }
-  (delay, fade) = match times {
-    [] => ("0", "0")
-    ["delay", wait] => (wait, "0")
-    ["fade", length] => ("0", length)
-    ["delay", wait, "fade", length] | ["fade", length, "delay", wait] => (wait, length)
-    else => fail line.mistake("expected 'cue NAME [delay SECONDS] [fade SECONDS]'")
+// The words after each keyword that a line has.
+data Clauses { delay: Str? = none, fade: Str? = none, follow: (Str, Str)? = none }
+
+// Returns none if a keyword is unknown, repeated or short of words.
+fn Clauses.of(words: [Str]) -> Clauses? {
+  var clauses = Clauses {}, rest = words
+  while not rest.is_empty() {
+    match rest {
+      ["delay", time, ..] if clauses.delay is none => clauses.delay = time
+      ["fade", time, ..] if clauses.fade is none => clauses.fade = time
+      ["follow", time, next, ..] if clauses.follow is none => clauses.follow = (time, next)
+      else => return none
+    }
+
+    rest = if rest[0] == "follow" { rest[3..] } else { rest[2..] }
   }
 
-  @section = :cue(@show.cues.size)
-  @show.cues.push(Cue { name, delay: line.seconds(delay), fade: line.seconds(fade) })
-  @cue_names.add(name)
+  clauses
+}
+
+fn Reader.add_cue(edit self, line: Line, name: Str, words: [Str]) {
+  if @cue_positions.has(name) { fail line.mistake("there's already a cue '{name}'") }
+  clauses = Clauses.of(words) else fail line.mistake(
+    "expected 'cue NAME [delay SECONDS] [fade SECONDS] [follow SECONDS NEXT]'"
+  )
+
+  cue = @show.cues.size
+  @section = :cue(cue)
+  @show.cues.push(Cue {
+    name,
+    delay: line.seconds(clauses.delay else "0"),
+    fade: line.seconds(clauses.fade else "0"),
+  })
+
+  @cue_positions[name] = cue
+  if clauses.follow is some((time, next)) {
+    @follows.push(NamedFollow { line: line.number, cue, after: line.seconds(time), next })
+  }
 }
 
 fn Reader.add_submaster(edit self, line: Line, name: Str) {
@@ -255,6 +288,32 @@ fn Reader.assign_curves(edit self) {
   for position, edit channel in @show.channels {
     if (@own_tables.get(position) else @default_table) is some(chosen) {
       channel.curve = curves[chosen]
+    }
+  }
+}
+
+fn Reader.assign_follows(edit self) {
+  for follow in @follows {
+    next = @cue_positions.get(follow.next) else fail syntax.Mistake {
+      line: follow.line,
+      message: "there's no cue '{follow.next}' to follow this one",
+    }
+
+    @show.cues[follow.cue].follow = Follow { after: follow.after, next }
+  }
+}
+
+// A cue that only leads into a loop isn't the one to report.
+fn Reader.refuse_loops(self) {
+  links = Graph.of(@show.cues, (edit edges, cue) => {
+    if cue.follow is some(follow) { edges.add(follow.next) }
+  })
+
+  components = links.strongly_connected_components()
+  if @follows.first_where(follow => links.is_on_cycle(components, follow.cue)) is some(first) {
+    fail syntax.Mistake {
+      line: first.line,
+      message: "the follow-ons from cue '{@show.cues[first.cue].name}' loop back to it",
     }
   }
 }

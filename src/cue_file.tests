@@ -36,7 +36,51 @@ test "mistakes in a cue's heading" {
   expect mistake_in("cue a\ncue a") == "3: there's already a cue 'a'"
   expect mistake_in("cue a fade -1").starts_with("2: '-1' isn't a time")
   expect mistake_in(each("cue a fade", "cue a fade 1 fade 2", "cue a wait 1"))
-    == "2: expected 'cue NAME [delay SECONDS] [fade SECONDS]'"
+    == "2: expected 'cue NAME [delay SECONDS] [fade SECONDS] [follow SECONDS NEXT]'"
+}
+
+test "a follow-on goes anywhere in a heading, and may name a cue that's called like a keyword" {
+  heading = each(
+    "follow 3 fade delay 1 fade 2",
+    "fade 2 follow 3 fade delay 1",
+    "delay 1 fade 2 follow 3 fade",
+  )
+  expect parse("channels 1\ncue follow {heading}\ncue fade").cues[0]
+    == Cue { name: "follow", delay: 1000, fade: 2000, follow: Follow { after: 3000, next: 1 } }
+}
+
+test "mistakes in follow-ons" {
+  words = each("follow", "follow 1", "follow b", "follow 1 b c", "follow 1 b follow 1 b")
+  expect mistake_in("cue a {words}\ncue b").starts_with("2: expected 'cue NAME")
+  expect mistake_in("cue a follow 1/2 b\ncue b").starts_with("2: '1/2' isn't a time")
+  expect mistake_in("cue a follow 1 b\nsub b") == "2: there's no cue 'b' to follow this one"
+  expect mistake_in("cue a follow 0 a") == "2: the follow-ons from cue 'a' loop back to it"
+}
+
+test "unknown follow-ons and then loops are the last things checked" {
+  cues = "cue a follow 1 a\ncue b follow 1 x\ncue c follow 1 y\n"
+  expect mistake_in("{cues}4 @ 0").starts_with("5: no channel")
+  expect mistake_in("{cues}curve").starts_with("5: a curve's first row")
+  expect mistake_in(cues).starts_with("3: there's no cue 'x'")
+}
+
+test "every way to link five cues is refused at the first heading in a loop, if it has one" {
+  for code in 0..6.pow(5) {
+    nexts = List.filled_by(5, cue => code / 6.pow(cue) % 6) + [5]  // Cue 5 ends a chain.
+    var cues = "", expected = "no mistake"
+    for cue in reverse 0..5 {
+      cues = "cue {cue} follow 1 {nexts[cue]}\n{cues}"
+      var reached = cue
+      for _ in 0..5 {
+        reached = nexts[reached]
+        if reached == cue {
+          expected = "{cue + 2}: the follow-ons from cue '{cue}' loop back to it"
+        }
+      }
+    }
+
+    expect (cues, mistake_in("{cues}cue 5")) == (cues, expected)
+  }
 }
 
 test "mistakes in levels" {

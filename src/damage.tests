@@ -12,10 +12,10 @@ const good_cues = """
   # A show with every part of the format.
   channels 1 2 3
   channels cyc a.b_c
-  cue 1 delay 0.25 fade 12 # slow
+  cue 1 delay 0.25 follow 0 out fade 12 # slow
     1-3 a.b_c @ 6553
     cyc@12.5%
-  cue 11 fade 1000000000000 delay 2
+  cue 11 fade 1000000000000 delay 2 follow 999999999989.875 1
     2 @ 65535
 
   cue out

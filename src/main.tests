@@ -309,3 +309,55 @@ test "a reader that goes away ends the tool with 141" with scenarios {
     expect process.wait_for_exit(1m) == 141
   })
 }
+
+test "a follow-on ties like a line beneath the firing that caused it" with scenarios {
+  cues = """
+    channels 1 2 3
+    cue glow fade 2
+      2 @ 20000
+    cue strike delay 1 follow 2 flash fade 4
+      1 @ 40000
+    cue flash follow 0 glow
+      2 3 @ 60000
+    cue hold
+      3 @ 5000
+    """
+  with_files(cues, "0 go strike\n2 go hold\n", () => {
+    expect_rows("--fps 1", [
+      "frame,seconds,1,2,3",
+      "0,0.000,0,0,0",
+      "1,1.000,0,0,0",
+      "2,2.000,10000,60000,5000",
+      "3,3.000,20000,40000,5000",
+      "4,4.000,30000,20000,5000",
+      "5,5.000,40000,20000,5000",
+    ])
+  })
+}
+
+test "a loop is refused at its first heading, even if it's never fired" with scenarios {
+  cues = """
+    channels 1
+    cue intro follow 1 off
+    cue on follow 1 off
+      1 @ 100%
+    cue off follow 1 on
+      1 @ 0
+    """
+  with_files(cues, "", () => {
+    expect_mistake("cues:3: the follow-ons from cue 'on' loop back to it")
+  })
+}
+
+test "a follow-on may fire at the latest time, but not after it" with scenarios {
+  cues = """
+    channels 1
+    cue a follow 1 b
+    cue b follow 1 c
+    cue c
+      1 @ 100%
+    """
+  with_files(cues, "999999999998 go a\n999999999998.001 go a\n", () => {
+    expect_mistake("timeline:2: the follow-on 'c' would fire after 1000000000000 seconds")
+  })
+}

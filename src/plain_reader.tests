@@ -2,7 +2,7 @@
 // real ones, and only say which line is wrong.
 import ./curve { Curve, Row }
 import ./level { Level }
-import ./show { Channel, Cue, Event, Look, Show, Submaster }
+import ./show { Channel, Cue, Event, Follow, Look, Show, Submaster }
 import ./timing { Millis }
 
 pub data Refused { line: Int }
@@ -109,12 +109,43 @@ fn Statement.cue_time(self, keyword: Str) -> Millis {
   0
 }
 
+// A follow-on's time and next cue, as they were cut from a cue's heading.
+data PlainFollow { heading: Statement, cue: Size, after: Millis, next: Text }
+
+// Returns a cue's heading without its follow-on, and the follow-on.
+fn Statement.cut_follow(self, cue: Size) -> (Statement, PlainFollow?) {
+  for i in 2..@words.size - 2 by 2 {
+    if @words[i] == "follow" {
+      follow = PlainFollow { heading: self, cue, after: @time(@words[i + 1]), next: @words[i + 2] }
+      return (Statement { line: @line, words: @words[..i] + @words[i + 3..] }, follow)
+    }
+  }
+
+  (self, none)
+}
+
+fn link(edit cues: List<Cue>, follows: [PlainFollow]) {
+  for follow in follows {
+    next = follow.heading.position(follow.next, cues.map(cue => cue.name))
+    cues[follow.cue].follow = Follow { after: follow.after, next }
+  }
+
+  for follow in follows {
+    var reached = follow.cue
+    for _ in cues {
+      reached = cues[reached].follow?.next else break
+      follow.heading.insist(reached != follow.cue)
+    }
+  }
+}
+
 const name_bytes = ascii_set("abcdefghijklmnopqrstuvwxyzABCDEFGHIJKLMNOPQRSTUVWXYZ0123456789_.")
 
 data PlainCurve { heading: Statement, channels: List<Size>, rows: List<Row> = [] }
 
 pub fn read_show(file: Str) -> Show {
   var show = Show {}, declared = List<Text>(), curves = List<PlainCurve>(), heading = ""
+  var follows = List<PlainFollow>()
   for said in statements(file) {
     (words, size) = (said.words, said.words.size)
     if words.has("@") {
@@ -141,14 +172,17 @@ pub fn read_show(file: Str) -> Show {
           said.insist(name.bytes.all(byte => name_bytes.has(byte)) and not declared.has(name))
           declared.push(name)
         }
-        "cue" if size % 2 == 0 => {
-          keywords = words[2..].chunks(2).map(pair => pair[0]).join(" ")
+        "cue" => {
+          (timed, follow) = said.cut_follow(show.cues.size)
+          if follow is some(found) { follows.push(found) }
+          said.insist(timed.words.size % 2 == 0)
+          keywords = timed.words[2..].chunks(2).map(pair => pair[0]).join(" ")
           said.insist(keywords is "" | "delay" | "fade" | "delay fade" | "fade delay")
           said.insist(show.cues.all(cue => cue.name != words[1]))
           show.cues.push(Cue {
             name: words[1],
-            delay: said.cue_time("delay"),
-            fade: said.cue_time("fade"),
+            delay: timed.cue_time("delay"),
+            fade: timed.cue_time("fade"),
           })
         }
         "sub" if size == 2 => {
@@ -177,6 +211,7 @@ pub fn read_show(file: Str) -> Show {
     )
   }
 
+  link(edit show.cues, follows)
   show.channels = List.filled_by(declared.size, i => with_curve(declared[i], i, curves))
   show
 }
@@ -188,18 +223,25 @@ fn with_curve(name: Str, channel: Size, curves: [PlainCurve]) -> Channel {
   Channel { name, curve: Frozen.of(Curve.of(chosen.rows) else panic("its rows were checked")) }
 }
 
+fn Statement.firings(self, at: Int, cue: Size, show: Show) -> List<Event> {
+  @insist(at <= 10.pow(15))
+  first: List<Event> = [Event { at, action: :go(cue) }]
+  follow = show.cues[cue].follow else return first
+  first + @firings(at + follow.after, follow.next, show)
+}
+
 pub fn read_timeline(file: Str, show: Show) -> List<Event> {
   (cues, submasters) = (show.cues.map(cue => cue.name), show.submasters.map(sub => sub.name))
-  statements(file).map(said => {
+  statements(file).flat_map(said => {
     words = said.words
     at = said.time(words[0])
     if words.size == 3 and words[1] == "go" {
-      return Event { at, action: :go(said.position(words[2], cues)) }
+      return said.firings(at, said.position(words[2], cues), show)
     }
 
     said.insist(words.size == 5 or (words.size == 7 and words[5] == "fade"))
     said.insist(words[1] == "sub" and words[3] == "@")
     fade = if words.size == 7 { said.time(words[6]) } else { 0 }
-    Event { at, action: :slide(said.position(words[2], submasters), said.level(words[4]), fade) }
+    [Event { at, action: :slide(said.position(words[2], submasters), said.level(words[4]), fade) }]
   })
 }

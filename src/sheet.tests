@@ -168,13 +168,14 @@ fn level_lines(levels: Levels) -> Text {
 
 fn ModelCurve.rows(self) -> Text { "0 -> {@bottom}\n{@knee} -> {@at_knee}\n65535 -> {@top}\n" }
 
-fn Model.cue_text(self) -> Text {
+// For each cue, the words that end its heading.
+type Endings = [Text; 3]
+
+fn Model.cue_text(self, endings: Endings = ["", "", ""]) -> Text {
   var text = "channels c0 c1 c2\n"
   for number, cue in @cues {
-    text.add(
-      "cue q{number} delay {seconds(@millis(cue.delay))} fade {seconds(@millis(cue.fade))}\n"
-    )
-    text.add(level_lines(cue.levels))
+    text.add("cue q{number} delay {seconds(@millis(cue.delay))} fade {seconds(@millis(cue.fade))}")
+    text.add("{endings[number]}\n{level_lines(cue.levels)}")
   }
 
   for number, levels in @subs { text.add("sub s{number}\n{level_lines(levels)}") }
@@ -194,21 +195,46 @@ fn Model.timeline_text(self) -> Text {
   lines.join("\n")
 }
 
-fn real_sheet(model: Model, frames: Frames) -> Text {
-  show = cue_file.parse(model.cue_text())
+fn sheet_of(cues: Str, timeline: Str, frames: Frames) -> Text {
+  show = cue_file.parse(cues)
   var bytes = List<u8>()
-  write(
-    show,
-    timeline_file.parse(model.timeline_text(), show),
-    frames,
-    piece => bytes.extend(piece),
-  )
+  write(show, timeline_file.parse(timeline, show), frames, piece => bytes.extend(piece))
   bytes.into_text_lossy()
+}
+
+fn real_sheet(model: Model, frames: Frames) -> Text {
+  sheet_of(model.cue_text(), model.timeline_text(), frames)
 }
 
 test "the sheet matches the model" (long: Model, rate: Rate) {
   model = long.shortened(rate)
   expect real_sheet(model, Frames { rate: model.fps }) == model.sheet()
+}
+
+test "follow-ons give the sheet that writing out their firings does" (
+  long: Model,
+  rate: Rate,
+  first: CueNumber,
+  waits: [Time?; 2],
+) {
+  model = long.shortened(rate)
+  var endings: Endings = ["", "", ""], by_hand = model.timeline_text()
+  for link, wait in waits {
+    after = wait?.millis else continue
+    (cue, next) = ((first + link) % 3, (first + link + 1) % 3)
+    endings[cue] = " follow {seconds(after)} q{next}"
+    lines = by_hand.lines().map(line => {
+      time = line.strip_suffix(" go q{cue}") else return "{line}"
+      at = time.replace(".", "").to_int() else panic("the model writes milliseconds")
+      "{line}\n{seconds(at + after)} go q{next}"
+    })
+
+    by_hand = lines.join("\n")
+  }
+
+  frames = Frames { rate: model.fps }
+  expect sheet_of(model.cue_text(endings), model.timeline_text(), frames)
+    == sheet_of(model.cue_text(), by_hand, frames)
 }
 
 test "no name in a printed header can be declared as another channel" {

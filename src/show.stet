@@ -10,7 +10,16 @@ pub data Channel { name: Text, curve: Frozen<Curve> = Frozen.of(Curve.straight()
 // The level of each channel that's mentioned.
 pub type Look = Map<Size, Level>
 
-pub data Cue { name: Text, delay: Millis = 0, fade: Millis = 0, look: Look = Map() }
+// Each firing of a cue fires the cue `next`, this long after it.
+pub data Follow { after: Millis, next: Size }
+
+pub data Cue {
+  name: Text,
+  delay: Millis = 0,
+  fade: Millis = 0,
+  look: Look = Map(),
+  follow: Follow? = none,
+}
 
 pub data Submaster { name: Text, look: Look = Map() }
 
@@ -22,5 +31,5 @@ pub data Show {
 
 pub type Action = go(cue: Size) | slide(submaster: Size, to: Level, fade: Millis)
 
-// One line of the timeline.
+// One line of the timeline, or a follow-on that stands for one.
 pub data Event { at: Millis, action: Action }

@@ -1,17 +1,30 @@
 // Reads a timeline. README.md describes the format.
+import ./follow_on
 import ./show { Event, Show }
 import ./syntax { Line }
+import ./timing { max_millis }
 
 data Names { cues: Map<Text, Size>, submasters: Map<Text, Size> }
 
 // Returns the events in the order of their lines, which needn't be the order of their times.
+// A firing's follow-ons come directly after it, as if they had been written there.
 pub fn parse(file: Str, show: Show) -> List<Event> {
   names = Names {
     cues: positions(show.cues.map(cue => cue.name)),
     submasters: positions(show.submasters.map(submaster => submaster.name)),
   }
 
-  syntax.lines(file).map(line => read_event(line, names))
+  var timeline = List<Event>()
+  for line in syntax.lines(file) {
+    event = read_event(line, names)
+    follow_on.write_out(edit timeline, event, show) catch e {
+      fail line.mistake(
+        "the follow-on '{show.cues[e.cue].name}' would fire after {max_millis / 1000} seconds"
+      )
+    }
+  }
+
+  timeline
 }
 
 fn positions(names: [Text]) -> Map<Text, Size> {

@@ -31,3 +31,10 @@ test "mistakes in slider moves" {
   expect mistake_in(each("0 sub s 5", "0 sub s @", "0 sub s @ 5 fade", "0 go a @ 5"))
     .starts_with("1: expected")
 }
+
+test "follow-ons are read as if they were written beneath their firing" {
+  show = cue_file.parse("channels 1\ncue c\ncue a delay 9 follow 2 b\ncue b follow 0 c")
+  by_hand = cue_file.parse("channels 1\ncue c\ncue a delay 9\ncue b")
+  expect parse("5 go a\n7 go c\n1 go b", show)
+    == parse("5 go a\n7 go b\n7 go c\n7 go c\n1 go b\n1 go c", by_hand)
+}
