@@ -2,9 +2,10 @@
 import graph { Graph }
 import sorted { SortedMap }
 import ./curve { Curve, Row }
+import ./level { Level }
 import ./number_key { NumberKey }
 import ./sheet
-import ./show { Channel, Cue, Follow, Look, Show, Submaster }
+import ./show { Channel, Cue, Follow, Look, Part, Show, Submaster, Times }
 import ./syntax { Line }
 import ./timing { Millis }
 
@@ -22,6 +23,8 @@ type Reader {
   section: Section = :no_heading,
   channel_positions: Map<Text, Size> = Map(),
   numbered_channels: SortedMap<NumberKey, List<Size>> = SortedMap.new(),  // 7 and 07 share a key.
+  last_set_under: List<Section> = [],                                     // By channel.
+  part_positions: Map<Times, Size> = Map(),                               // In the latest cue.
   cue_positions: Map<Text, Size> = Map(),
   follows: List<NamedFollow> = [],
   submaster_names: Set<Text> = Set(),
@@ -71,8 +74,8 @@ pub fn parse(file: Str) -> Show {
 }
 
 fn Reader.read(edit self, line: Line) {
-  if line.text.cut('@') is (channels, some(level)) {
-    return @set_levels(line, channels, level.trim())
+  if line.text.cut('@') is (channels, some(setting)) {
+    return @set_levels(line, channels, setting.trim())
   }
 
   if line.text.cut_text("->") is (requested, some(output)) {
@@ -117,6 +120,7 @@ fn Reader.add_channels(edit self, line: Line, names: [Str]) {
     }
 
     @show.channels.push(Channel { name })
+    @last_set_under.push(:no_heading)
   }
 
   @section = :no_heading
@@ -142,6 +146,14 @@ fn Clauses.of(words: [Str]) -> Clauses? {
   clauses
 }
 
+// A time that the line leaves out comes from `others`.
+fn Clauses.times(self, line: Line, others: Times) -> Times {
+  Times {
+    delay: if @delay is some(word) { line.seconds(word) } else { others.delay },
+    fade: if @fade is some(word) { line.seconds(word) } else { others.fade },
+  }
+}
+
 fn Reader.add_cue(edit self, line: Line, name: Str, words: [Str]) {
   if @cue_positions.has(name) { fail line.mistake("there's already a cue '{name}'") }
   clauses = Clauses.of(words) else fail line.mistake(
@@ -150,12 +162,8 @@ fn Reader.add_cue(edit self, line: Line, name: Str, words: [Str]) {
 
   cue = @show.cues.size
   @section = :cue(cue)
-  @show.cues.push(Cue {
-    name,
-    delay: line.seconds(clauses.delay else "0"),
-    fade: line.seconds(clauses.fade else "0"),
-  })
-
+  @show.cues.push(Cue { name, times: clauses.times(line, Times {}) })
+  @part_positions = Map()
   @cue_positions[name] = cue
   if clauses.follow is some((time, next)) {
     @follows.push(NamedFollow { line: line.number, cue, after: line.seconds(time), next })
@@ -225,21 +233,48 @@ fn Reader.select(self, line: Line, words: [Str]) -> List<Size> {
   selected
 }
 
-fn Reader.set_levels(edit self, line: Line, channel_words: Str, level_word: Str) {
+// Returns the position of the latest cue's part that has these times, which may be a new one.
+fn Reader.part_for(edit self, cue: Size, times: Times) -> Size {
+  edit parts = @show.cues[cue].parts
+  position = @part_positions.get_or_insert(times, parts.size)
+  if position == parts.size { parts.push(Part { times }) }
+  position
+}
+
+// Reads what comes after a line's '@'.
+fn read_setting(line: Line, setting: Str) -> (Level, Clauses) {
+  if setting.words().get(1) is not some("delay" | "fade" | "follow") {
+    return (line.level(setting), Clauses {})
+  }
+
+  words = setting.words().list()
+  clauses = Clauses.of(words[1..])
+    else fail line.mistake("expected 'CHANNEL... @ LEVEL [delay SECONDS] [fade SECONDS]'")
+  if clauses.follow is not none { fail line.mistake("'follow' belongs on a 'cue' line") }
+  (line.level(words[0]), clauses)
+}
+
+fn Reader.set_levels(edit self, line: Line, channel_words: Str, setting: Str) {
   channels = @select(line, channel_words.words().list())
   if channels.is_empty() { fail line.mistake("expected a channel before '@'") }
-  level = line.level(level_word)
+  (level, clauses) = read_setting(line, setting)
   edit look = match @section {
-    :cue(cue) => @show.cues[cue].look
+    :cue(cue) => {
+      part = @part_for(cue, clauses.times(line, @show.cues[cue].times))
+      @show.cues[cue].parts[part].look
+    }
+    :submaster(_) if clauses != Clauses {} =>
+      fail line.mistake("a submaster's level can't have a time")
     :submaster(submaster) => @show.submasters[submaster].look
     :no_heading | :curve(_) => fail line.mistake("levels belong under a 'cue' or a 'sub' line")
   }
 
   for channel in channels {
-    if look.has(channel) {
+    if @last_set_under[channel] == @section {
       fail line.mistake("channel '{@show.channels[channel].name}' already has a level here")
     }
 
+    @last_set_under[channel] = @section
     look[channel] = level
   }
 }

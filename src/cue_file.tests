@@ -4,6 +4,12 @@ fn mistake_in(rest: Str) -> Text {
   "no mistake"
 }
 
+fn times(delay: Millis, fade: Millis) -> Times { Times { delay, fade } }
+
+fn simple_cue(name: Str, timed: Times, look: Look) -> Cue {
+  Cue { name, times: timed, parts: [Part { times: timed, look }] }
+}
+
 test "cues are read with their times and levels" {
   show = parse("""
     channels 1 2 3
@@ -18,9 +24,9 @@ test "cues are read with their times and levels" {
   expect show.channels.map(channel => channel.name) == ["1", "2", "3", "cyc"]
   sunrise: Look = Map.of_pairs([(0, 7), (1, 32_768), (2, 32_768), (3, 32_768)])
   expect show.cues == [
-    Cue { name: "1.5", delay: 250, fade: 3000, look: sunrise },
+    simple_cue("1.5", times(250, 3000), sunrise),
     Cue { name: "empty" },
-    Cue { name: "b", delay: 2000, fade: 1000, look: Map.of_pairs([(0, 0), (2, 0)]) },
+    simple_cue("b", times(2000, 1000), Map.of_pairs([(0, 0), (2, 0)])),
   ]
 }
 
@@ -46,7 +52,7 @@ test "a follow-on goes anywhere in a heading, and may name a cue that's called l
     "delay 1 fade 2 follow 3 fade",
   )
   expect parse("channels 1\ncue follow {heading}\ncue fade").cues[0]
-    == Cue { name: "follow", delay: 1000, fade: 2000, follow: Follow { after: 3000, next: 1 } }
+    == Cue { name: "follow", times: times(1000, 2000), follow: Follow { after: 3000, next: 1 } }
 }
 
 test "mistakes in follow-ons" {
@@ -93,6 +99,36 @@ test "mistakes in levels" {
   expect mistake_in("cue a\n1-3 @ 5\n2 @ 6") == "4: channel '2' already has a level here"
 }
 
+test "a level's own times replace the cue's, and channels with the same times share a part" {
+  show = parse("""
+    channels 1 2 3 4 delay fade
+    cue a delay 1 fade 2
+      1 @ 1 fade 0
+      2 @ 2 delay 3
+      3@3 delay 4 fade 5
+      4 @ 4
+      delay fade @ 5 fade 5 delay 4
+    """)
+  expect show.cues[0].parts == [
+    Part { times: times(1000, 0), look: Map.of_pairs([(0, 1)]) },
+    Part { times: times(3000, 2000), look: Map.of_pairs([(1, 2)]) },
+    Part { times: times(4000, 5000), look: Map.of_pairs([(2, 3), (4, 5), (5, 5)]) },
+    Part { times: times(1000, 2000), look: Map.of_pairs([(3, 4)]) },
+  ]
+}
+
+test "mistakes in a level's own times" {
+  words = each("fade", "fade 1 2", "fade 1 fade 1", "delay 1 fade 2 delay 1")
+  expect mistake_in("cue a\n1 @ 5 {words}")
+    == "3: expected 'CHANNEL... @ LEVEL [delay SECONDS] [fade SECONDS]'"
+  expect mistake_in("cue a\n1 @ fade 1").starts_with("3: 'fade 1' isn't a level")
+  expect mistake_in("cue a\n1 @ 5 delay soon").starts_with("3: 'soon' isn't a time")
+  expect mistake_in("cue a\n1 @ 5 follow 1 b\ncue b") == "3: 'follow' belongs on a 'cue' line"
+  expect mistake_in("sub a\n1 @ 5 {each("delay", "fade")} 0")
+    == "3: a submaster's level can't have a time"
+  expect mistake_in("cue a\n1-3 @ 5\n2 @ 5 delay 1") == "4: channel '2' already has a level here"
+}
+
 test "a range that covers 7 has 07 too, so neither can be set again" {
   expect mistake_in("channels 7 07\ncue a\n7 @ 5\n07 @ 6") == "no mistake"
   expect mistake_in("channels 7 07\ncue a\n7-7 @ 5\n07 @ 6")
@@ -102,7 +138,7 @@ test "a range that covers 7 has 07 too, so neither can be set again" {
 
 test "a submaster holds the levels below it, and may share a cue's name" {
   show = parse("channels 1 2\ncue a\n1 @ 5\nsub a\n1-2 @ 9")
-  expect show.cues == [Cue { name: "a", look: Map.of_pairs([(0, 5)]) }]
+  expect show.cues == [simple_cue("a", Times {}, Map.of_pairs([(0, 5)]))]
   expect show.submasters == [Submaster { name: "a", look: Map.of_pairs([(0, 9), (1, 9)]) }]
   expect mistake_in("sub a\nsub a") == "3: there's already a submaster 'a'"
 }

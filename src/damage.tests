@@ -4,7 +4,7 @@ import unicode
 import ./cue_file
 import ./plain_reader
 import ./sheet
-import ./show { Cue, Event, Show, Submaster }
+import ./show { Cue, Event, Show, Submaster, Times }
 import ./timeline_file
 import ./timing { max_millis }
 
@@ -14,7 +14,7 @@ const good_cues = """
   channels cyc a.b_c
   cue 1 delay 0.25 follow 0 out fade 12 # slow
     1-3 a.b_c @ 6553
-    cyc@12.5%
+    cyc@12.5% fade 0 delay 3
   cue 11 fade 1000000000000 delay 2 follow 999999999989.875 1
     2 @ 65535
 
@@ -176,7 +176,7 @@ test "a name is kept whole, with the times that follow it, or else it's refused"
   cues = "channels c\ncue {name} delay 1 fade 3\nsub {name}"
   match real_reading(cues, "0 go {name}") {
     :read(parsed, events) => {
-      expect parsed.cues == [Cue { name, delay: 1000, fade: 3000 }]
+      expect parsed.cues == [Cue { name, times: Times { delay: 1000, fade: 3000 } }]
       expect parsed.submasters == [Submaster { name }]
       expect events == [Event { at: 0, action: :go(0) }]
     }

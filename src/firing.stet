@@ -2,8 +2,8 @@
 // is about the line whose turn in the schedule is `turn`, and every line has a turn.
 import ./fade { Fade, Ticks }
 import ./level { Level }
-import ./rules { Control, fade_after, started, target }
-import ./schedule { Change, duration_of, goes_before, in_order, is_schedule, start_of }
+import ./rules { Control, fade_after, fade_time, started, target }
+import ./schedule { Change, goes_before, in_order, is_schedule }
 import ./show { Event, Show }
 import ./timing { FrameRate }
 
@@ -21,14 +21,13 @@ pub proof fn lands_on_time(
 ) {
   require is_schedule(changes, show, timeline), turn < changes.size
 
-  spec position = changes[turn].position
-  spec start = start_of(timeline[position], show) * rate
-  spec duration = duration_of(timeline[position], show) * rate
+  spec start = changes[turn].start * rate
+  spec duration = fade_time(show, changes[turn].step) * rate
 
-  require target(show, timeline[position].action, control) == to, start <= now
-  require every other, event in timeline {
-    if goes_before(position, other, show, timeline) and start_of(event, show) * rate <= now {
-      target(show, event.action, control) is none
+  require target(show, changes[turn].step, control) == to, start <= now
+  require every other in changes {
+    if goes_before(changes[turn], other) and other.start * rate <= now {
+      target(show, other.step, control) is none
     }
   }
 
@@ -56,8 +55,8 @@ pub proof fn never_jumps(
   require in_order(changes), earlier <= changes.size
   require every i in 0..changes.size { (i < earlier) == (changes[i].start * rate < now) }
   require every change in changes {
-    if change.start * rate == now and change.duration == 0 {
-      target(show, change.action, control) is none
+    if change.start * rate == now and fade_time(show, change.step) == 0 {
+      target(show, change.step, control) is none
     }
   }
 
@@ -78,7 +77,7 @@ pub proof fn leaves_alone(
   rate: FrameRate,
 ) {
   require in_order(changes), turn < changes.size
-  require now < changes[turn].start * rate or target(show, changes[turn].action, control) is none
+  require now < changes[turn].start * rate or target(show, changes[turn].step, control) is none
   claim rules.level(show, changes, control, now, rate)
     == rules.level(show, changes.without(turn), control, now, rate)
 
@@ -95,7 +94,7 @@ proof fn unmentioned(
   rate: FrameRate,
 ) {
   require low <= high <= changes.size
-  require every i in low..high { target(show, changes[i].action, control) is none }
+  require every i in low..high { target(show, changes[i].step, control) is none }
   claim fade_after(show, changes[..high], control, rate)
     == fade_after(show, changes[..low], control, rate)
 
@@ -114,7 +113,7 @@ proof fn taken_over_smoothly(
   require low <= high <= changes.size
   require every i in low..high {
     changes[i].start * rate == now
-      and (changes[i].duration > 0 or target(show, changes[i].action, control) is none)
+      and (fade_time(show, changes[i].step) > 0 or target(show, changes[i].step, control) is none)
   }
 
   claim fade_after(show, changes[..high], control, rate).level_at(now)
@@ -126,7 +125,7 @@ proof fn taken_over_smoothly(
 }
 
 proof fn dropped(show: Show, changes: [Change], turn: Size, control: Control, rate: FrameRate) {
-  require turn < changes.size, target(show, changes[turn].action, control) is none
+  require turn < changes.size, target(show, changes[turn].step, control) is none
   claim fade_after(show, changes, control, rate)
     == fade_after(show, changes.without(turn), control, rate)
 

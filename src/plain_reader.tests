@@ -2,7 +2,7 @@
 // real ones, and only say which line is wrong.
 import ./curve { Curve, Row }
 import ./level { Level }
-import ./show { Channel, Cue, Event, Follow, Look, Show, Submaster }
+import ./show { Channel, Cue, Event, Follow, Look, Part, Show, Submaster, Times }
 import ./timing { Millis }
 
 pub data Refused { line: Int }
@@ -100,13 +100,22 @@ fn Statement.channels(self, words: [Text], declared: [Text]) -> List<Size> {
   found
 }
 
-// The word after `keyword` in a cue's heading, as a time.
-fn Statement.cue_time(self, keyword: Str) -> Millis {
-  for i in 2..@words.size by 2 {
-    if @words[i] == keyword { return @time(@words[i + 1]) }
+// Returns `times`, with those that the words give in their place.
+fn Statement.times(self, words: [Text], take times: Times) -> Times {
+  keywords = words.chunks(2).map(pair => pair[0]).join(" ")
+  @insist(words.size % 2 == 0 and keywords is "" | "delay" | "fade" | "delay fade" | "fade delay")
+  for pair in words.chunks(2) {
+    if pair[0] == "delay" { times.delay = @time(pair[1]) } else { times.fade = @time(pair[1]) }
   }
 
-  0
+  times
+}
+
+fn Statement.set_levels(self, edit look: Look, channels: [Size], level: Str) {
+  for channel in channels {
+    @insist(not look.has(channel))
+    look[channel] = @level(level)
+  }
 }
 
 // A follow-on's time and next cue, as they were cut from a cue's heading.
@@ -148,17 +157,24 @@ pub fn read_show(file: Str) -> Show {
   var follows = List<PlainFollow>()
   for said in statements(file) {
     (words, size) = (said.words, said.words.size)
-    if words.has("@") {
-      said.insist(size >= 3 and words[size - 2] == "@" and heading is "cue" | "sub")
-      edit look = if heading == "cue" {
-        show.cues[show.cues.size - 1].look
+    if words.find("@") is some(at) {
+      said.insist(0 < at < size - 1 and heading is "cue" | "sub")
+      channels = said.channels(words[..at], declared)
+      if heading == "cue" {
+        edit cue = show.cues[show.cues.size - 1]
+        said.insist(not cue.parts.any(part => channels.any(channel => part.look.has(channel))))
+        times = said.times(words[at + 2..], cue.times)
+        if cue.parts.all(part => part.times != times) { cue.parts.push(Part { times }) }
+        for edit part in cue.parts {
+          if part.times == times { said.set_levels(edit part.look, channels, words[at + 1]) }
+        }
       } else {
-        show.submasters[show.submasters.size - 1].look
-      }
-
-      for channel in said.channels(words[..size - 2], declared) {
-        said.insist(not look.has(channel))
-        look[channel] = said.level(words[size - 1])
+        said.insist(at == size - 2)
+        said.set_levels(
+          edit show.submasters[show.submasters.size - 1].look,
+          channels,
+          words[at + 1],
+        )
       }
     } else if words.has("->") {
       said.insist(size == 3 and words[1] == "->" and heading == "curve")
@@ -172,18 +188,11 @@ pub fn read_show(file: Str) -> Show {
           said.insist(name.bytes.all(byte => name_bytes.has(byte)) and not declared.has(name))
           declared.push(name)
         }
-        "cue" => {
+        "cue" if size > 1 => {
           (timed, follow) = said.cut_follow(show.cues.size)
           if follow is some(found) { follows.push(found) }
-          said.insist(timed.words.size % 2 == 0)
-          keywords = timed.words[2..].chunks(2).map(pair => pair[0]).join(" ")
-          said.insist(keywords is "" | "delay" | "fade" | "delay fade" | "fade delay")
           said.insist(show.cues.all(cue => cue.name != words[1]))
-          show.cues.push(Cue {
-            name: words[1],
-            delay: timed.cue_time("delay"),
-            fade: timed.cue_time("fade"),
-          })
+          show.cues.push(Cue { name: words[1], times: said.times(timed.words[2..], Times {}) })
         }
         "sub" if size == 2 => {
           said.insist(show.submasters.all(submaster => submaster.name != words[1]))

@@ -40,10 +40,14 @@ fn Playback.advance(edit self, now: Ticks) {
 
   while @made < @changes.size and ticks(@changes[@made].start, @rate) <= now {
     change = @changes[@made]
-    (start, duration) = (ticks(change.start, @rate), ticks(change.duration, @rate))
-    match change.action {
-      :go(cue) => @desk.start_cue(@show.cues[cue].look, start, duration)
-      :slide(submaster, to, _) => @desk.slide(submaster, to, start, duration)
+    start = ticks(change.start, @rate)
+    match change.step {
+      :take_over(cue, index) => {
+        part = @show.cues[cue].parts[index]
+        @desk.start_cue(part.look, start, ticks(part.times.fade, @rate))
+      }
+      :empty_cue => {}
+      :slide(submaster, to, fade) => @desk.slide(submaster, to, start, ticks(fade, @rate))
     }
 
     @made += 1

@@ -1,8 +1,10 @@
-import ./show { Channel, Cue }
+import ./show { Channel, Cue, Part, Times }
 import ./timing { Millis }
 
 fn cue(delay: Millis, fade: Millis, levels: List<(Size, Level)>) -> Cue {
-  Cue { name: "", delay, fade, look: Map.of_pairs(levels) }
+  times = Times { delay, fade }
+  if levels.is_empty() { return Cue { name: "", times } }
+  Cue { name: "", times, parts: [Part { times, look: Map.of_pairs(levels) }] }
 }
 
 // Plays a show of two channels, in which a tick is a millisecond.

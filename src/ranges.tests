@@ -48,7 +48,7 @@ fn declarations(names: [Name]) -> Text { names.map(name => "channels {name.spell
 
 fn is_lit(show: Show, channel: Size, use: Use) -> Bool {
   match use {
-    :cue => show.cues[0].look.has(channel)
+    :cue => show.cues[0].parts[0].look.has(channel)
     :submaster => show.submasters[0].look.has(channel)
     :curve => show.channels[channel].curve.output(0) == 5
   }

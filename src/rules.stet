@@ -4,19 +4,27 @@
 import ./desk { after_change }
 import ./fade { Fade, Ticks }
 import ./level { Level, scale }
-import ./schedule { Change }
-import ./show { Action, Show }
-import ./timing { FrameRate }
+import ./schedule { Change, Step, part_of }
+import ./show { Show }
+import ./timing { FrameRate, Millis }
 
 // Something that fades: the level that the cues give a channel, or a submaster's slider.
 pub type Control = channel(Size) | slider(Size)
 
-// Where an action sends a control, or none if it doesn't mention it.
-pub spec fn target(show: Show, action: Action, control: Control) -> Level? {
-  match (action, control) {
-    (:go(cue), :channel(channel)) => show.cues.get(cue)?.look.get(channel)
+// Where a step sends a control, or none if it doesn't mention it.
+pub spec fn target(show: Show, step: Step, control: Control) -> Level? {
+  match (step, control) {
+    (:take_over(cue, part), :channel(channel)) => part_of(show, cue, part)?.look.get(channel)
     (:slide(moved, to, _), :slider(submaster)) if moved == submaster => to
     else => none
+  }
+}
+
+pub spec fn fade_time(show: Show, step: Step) -> Millis {
+  match step {
+    :take_over(cue, part) => part_of(show, cue, part)?.times.fade else 0
+    :slide(_, _, fade) => fade
+    else => 0
   }
 }
 
@@ -24,7 +32,12 @@ pub spec fn target(show: Show, action: Action, control: Control) -> Level? {
 pub spec fn fade_after(show: Show, changes: [Change], control: Control, rate: FrameRate) -> Fade {
   last = changes.last() else return Fade {}
   before = fade_after(show, changes[..changes.size - 1], control, rate)
-  after_change(before, target(show, last.action, control), last.start * rate, last.duration * rate)
+  after_change(
+    before,
+    target(show, last.step, control),
+    last.start * rate,
+    fade_time(show, last.step) * rate,
+  )
 }
 
 // How many of a schedule's changes have started.

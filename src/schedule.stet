@@ -1,64 +1,72 @@
-// Puts a timeline in the order that its events begin to move the lights. All of this is in
-// milliseconds, so the frame rate can't affect it.
-import ./show { Action, Event, Show }
+// Breaks a timeline's events into steps, and puts those in the order that they happen. All of this
+// is in milliseconds, so the frame rate can't affect it.
+import ./level { Level }
+import ./show { Action, Event, Part, Show }
 import ./timing { Millis, StartMillis }
 
-// An event, with the time at which it begins to move the lights.
+pub type Step =
+  | take_over(cue: Size, part: Size)  // The part's delay ends.
+  | empty_cue                         // The delay of a cue with no channels ends.
+  | slide(submaster: Size, to: Level, fade: Millis)
+
+// A step, with the time at which it happens.
 pub data Change {
   start: StartMillis,
-  duration: Millis,
   fired: Millis,
-  action: Action,
-  position: ProofOnly<Size>,  // Of its event in the timeline.
+  position: Size,  // Of its event in the timeline.
+  step: Step,
 }
 
-// A cue starts as its delay ends, and a slider as it's moved.
-pub spec fn start_of(event: Event, show: Show) -> Int {
-  :go(cue) = event.action else return event.at
-  event.at + (show.cues.get(cue)?.delay else 0)
+pub spec fn part_of(show: Show, cue: Size, part: Size) -> Part? {
+  show.cues.get(cue)?.parts.get(part)
 }
 
-pub spec fn duration_of(event: Event, show: Show) -> Int {
-  match event.action {
-    :go(cue) => show.cues.get(cue)?.fade else 0
-    :slide(_, _, fade) => fade
+// How long after the action a step happens, or none if the action has no such step.
+pub spec fn delay_of(step: Step, action: Action, show: Show) -> Millis? {
+  match step {
+    :take_over(cue, part) if action == :go(cue) => part_of(show, cue, part)?.times.delay
+    :empty_cue
+      if action is :go(cue) and show.cues.get(cue) is some(fired) and fired.parts.is_empty() =>
+        fired.times.delay
+    :slide(submaster, to, fade) if action == :slide(submaster, to, fade) => 0
+    else => none
   }
-}
-
-// Events that start together go in the order that they were fired, and then in the order of their
-// lines. So the last of them wins.
-pub spec fn goes_before(a: Int, b: Int, show: Show, timeline: [Event]) -> Bool {
-  first = timeline.get(a) else return false
-  second = timeline.get(b) else return false
-  if start_of(first, show) != start_of(second, show) {
-    return start_of(first, show) < start_of(second, show)
-  }
-
-  if first.at != second.at { first.at < second.at } else { a < b }
 }
 
 pub spec fn Change.follows(self, show: Show, timeline: [Event]) -> Bool {
   event = timeline.get(@position) else return false
-  @start == start_of(event, show)
-    and @duration == duration_of(event, show)
-    and @fired == event.at
-    and @action == event.action
+  delay = delay_of(@step, event.action, show) else return false
+  @fired == event.at and @start == event.at + delay
 }
 
-// Whether `changes` has each of the timeline's events once, with its times, and in its turn.
+// Orders the steps of one event.
+spec fn Step.rank(self) -> Int {
+  if self is :take_over(_, part) { part } else { 0 }
+}
+
+spec fn is_listed_before(a: Change, b: Change) -> Bool {
+  if a.position != b.position { a.position < b.position } else { a.step.rank() < b.step.rank() }
+}
+
+// Changes that start together go in the order that they were fired, and then in the order of their
+// lines. So the last of them wins.
+pub spec fn goes_before(a: Change, b: Change) -> Bool {
+  if a.start != b.start { return a.start < b.start }
+  if a.fired != b.fired { a.fired < b.fired } else { is_listed_before(a, b) }
+}
+
+// Whether `changes` has each step of each of the timeline's events once, on time and in its turn.
 pub spec fn is_schedule(changes: [Change], show: Show, timeline: [Event]) -> Bool {
   none_is_made_up = every change in changes { change.follows(show, timeline) }
-  none_is_lost = every position in 0..timeline.size {
-    any change in changes { change.position == position }
+  none_is_lost = every change: Change {
+    if change.follows(show, timeline) { changes.has(change) }
   }
 
   each_has_its_turn = every i in 0..changes.size {
-    every j in i + 1..changes.size {
-      goes_before(changes[i].position, changes[j].position, show, timeline)
-    }
+    every j in i + 1..changes.size { goes_before(changes[i], changes[j]) }
   }
 
-  changes.size == timeline.size and none_is_made_up and none_is_lost and each_has_its_turn
+  none_is_made_up and none_is_lost and each_has_its_turn
 }
 
 pub spec fn in_order(changes: [Change]) -> Bool {
@@ -67,21 +75,20 @@ pub spec fn in_order(changes: [Change]) -> Bool {
   }
 }
 
-fn change_for(position: Size, show: Show, timeline: [Event]) -> Change {
-  claim result.position == position and result.follows(show, timeline)
+fn change_for(event: Event, position: Size, delay: Millis, step: Step) -> Change {
+  Change { start: event.at + delay, fired: event.at, position, step }
+}
 
+fn add_steps(edit changes: List<Change>, position: Size, show: Show, timeline: [Event]) {
   event = timeline[position]
-  (delay, fade) = match event.action {
-    :go(cue) => (show.cues[cue].delay, show.cues[cue].fade)
-    :slide(_, _, length) => (0, length)
-  }
-
-  Change {
-    start: event.at + delay,
-    duration: fade,
-    fired: event.at,
-    action: event.action,
-    position: proof_only(position),
+  match event.action {
+    :go(cue) if show.cues[cue].parts.is_empty() =>
+      changes.push(change_for(event, position, show.cues[cue].times.delay, :empty_cue))
+    :go(cue) => for index, part in show.cues[cue].parts {
+      changes.push(change_for(event, position, part.times.delay, :take_over(cue, index)))
+    }
+    :slide(submaster, to, fade) =>
+      changes.push(change_for(event, position, 0, :slide(submaster, to, fade)))
   }
 }
 
@@ -89,8 +96,9 @@ pub fn of(show: Show, timeline: [Event]) -> List<Change> {
   claim in_order(result)
   claim is_schedule(result, show, timeline)
 
+  var changes = List<Change>()
+  for position in 0..timeline.size { add_steps(edit changes, position, show, timeline) }
+
   // The sort is stable, which keeps the order of the lines.
-  List
-    .filled_by(timeline.size, position => change_for(position, show, timeline))
-    .sorted_by(change => (change.start, change.fired))
+  changes.sorted_by(change => (change.start, change.fired))
 }

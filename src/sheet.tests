@@ -1,6 +1,7 @@
 // Compares whole sheets with a slow model, which is written from SPEC.md and README.md and shares
 // no code with the program. The model keeps no state: it looks back through the timeline for each
 // level.
+import arrays
 import ./cue_file
 import ./syntax
 import ./timeline_file
@@ -26,7 +27,10 @@ table Rate | fps: FrameRate {
 // A show has three channels. Each has a level here, or isn't mentioned.
 type Levels = [u16?; 3]
 
-data ModelCue { delay: Time, fade: Time, levels: Levels }
+// What's written after a channel's level.
+data OwnTimes { delay: Time?, fade: Time? }
+
+data ModelCue { delay: Time, fade: Time, levels: Levels, own: [OwnTimes; 3] }
 
 // There are only a few cues, so that the same one is often fired again.
 type CueNumber = Int where 0 <= it < 3
@@ -74,8 +78,9 @@ fn Model.cue_moves(self, channel: Int) -> List<Move> {
     :go(at, number) = step else continue
     cue = @cues[number]
     target = cue.levels[channel] else continue
-    start = @time(at) + @time(cue.delay)
-    moves.push(Move { start, fired: @time(at), line, length: @time(cue.fade), target })
+    start = @time(at) + @time(cue.own[channel].delay else cue.delay)
+    length = @time(cue.own[channel].fade else cue.fade)
+    moves.push(Move { start, fired: @time(at), line, length, target })
   }
 
   moves
@@ -130,8 +135,9 @@ fn Model.level(self, channel: Int, now: Int) -> Int {
 
 fn Model.is_over(self, now: Int) -> Bool {
   all_started = @steps.all(step => match step {
-    :go(at, cue) => @time(at) + @time(@cues[cue].delay) <= now
-    :slide(at, _, _, _) => @time(at) <= now
+    :go(at, cue) if @cues[cue].levels.all(level => level is none) =>
+      @time(at) + @time(@cues[cue].delay) <= now
+    :go(at, _) | :slide(at, _, _, _) => @time(at) <= now
   })
 
   all_started
@@ -157,10 +163,13 @@ fn Model.sheet(self, first: Int = 0) -> Text {
   }
 }
 
-fn level_lines(levels: Levels) -> Text {
+// The words that end each of three lines.
+type Endings = [Text; 3]
+
+fn level_lines(levels: Levels, endings: Endings = ["", "", ""]) -> Text {
   var text = ""
   for channel, mentioned in levels {
-    if mentioned is some(level) { text.add("c{channel} @ {level}\n") }
+    if mentioned is some(level) { text.add("c{channel} @ {level}{endings[channel]}\n") }
   }
 
   text
@@ -168,14 +177,17 @@ fn level_lines(levels: Levels) -> Text {
 
 fn ModelCurve.rows(self) -> Text { "0 -> {@bottom}\n{@knee} -> {@at_knee}\n65535 -> {@top}\n" }
 
-// For each cue, the words that end its heading.
-type Endings = [Text; 3]
+fn Model.clause(self, keyword: Str, given: Time?) -> Text {
+  time = given else return ""
+  " {keyword} {seconds(@millis(time))}"
+}
 
 fn Model.cue_text(self, endings: Endings = ["", "", ""]) -> Text {
   var text = "channels c0 c1 c2\n"
   for number, cue in @cues {
-    text.add("cue q{number} delay {seconds(@millis(cue.delay))} fade {seconds(@millis(cue.fade))}")
-    text.add("{endings[number]}\n{level_lines(cue.levels)}")
+    text.add("cue q{number}{@clause("delay", cue.delay)}{@clause("fade", cue.fade)}")
+    own_times = arrays.map(cue.own, own => @clause("fade", own.fade) + @clause("delay", own.delay))
+    text.add("{endings[number]}\n{level_lines(cue.levels, own_times)}")
   }
 
   for number, levels in @subs { text.add("sub s{number}\n{level_lines(levels)}") }

@@ -13,11 +13,15 @@ pub type Look = Map<Size, Level>
 // Each firing of a cue fires the cue `next`, this long after it.
 pub data Follow { after: Millis, next: Size }
 
+pub data Times { delay: Millis = 0, fade: Millis = 0 }
+
+// Those of a cue's channels that have the same times.
+pub data Part { times: Times = Times {}, look: Look = Map() }
+
 pub data Cue {
   name: Text,
-  delay: Millis = 0,
-  fade: Millis = 0,
-  look: Look = Map(),
+  times: Times = Times {},  // From its heading.
+  parts: List<Part> = [],   // None is empty, and no two share a channel.
   follow: Follow? = none,
 }
 
