@@ -150,7 +150,7 @@ fn Clauses.of(words: [Str]) -> Clauses? {
 fn Clauses.times(self, line: Line, others: Times) -> Times {
   Times {
     delay: if @delay is some(word) { line.seconds(word) } else { others.delay },
-    fade: if @fade is some(word) { line.seconds(word) } else { others.fade },
+    fade: if @fade is some(word) { line.split_seconds(word) } else { others.fade },
   }
 }
 

@@ -1,10 +1,12 @@
+import ./split { Split }
+
 // Returns the mistake in a file whose first line declares the channels 1, 2 and 3.
 fn mistake_in(rest: Str) -> Text {
   _ = parse("channels 1 2 3\n{rest}") catch e { return "{e.line}: {e.message}" }
   "no mistake"
 }
 
-fn times(delay: Millis, fade: Millis) -> Times { Times { delay, fade } }
+fn times(delay: Millis, fade: Millis) -> Times { Times { delay, fade: Split.both(fade) } }
 
 fn simple_cue(name: Str, timed: Times, look: Look) -> Cue {
   Cue { name, times: timed, parts: [Part { times: timed, look }] }
@@ -41,7 +43,7 @@ test "mistakes in channels" {
 test "mistakes in a cue's heading" {
   expect mistake_in("cue a\ncue a") == "3: there's already a cue 'a'"
   expect mistake_in("cue a fade -1").starts_with("2: '-1' isn't a time")
-  expect mistake_in(each("cue a fade", "cue a fade 1 fade 2", "cue a wait 1"))
+  expect mistake_in(each("cue a fade", "cue a fade 1 fade 2", "cue a wait 1", "cue a fade 3 / 6"))
     == "2: expected 'cue NAME [delay SECONDS] [fade SECONDS] [follow SECONDS NEXT]'"
 }
 
@@ -118,7 +120,7 @@ test "a level's own times replace the cue's, and channels with the same times sh
 }
 
 test "mistakes in a level's own times" {
-  words = each("fade", "fade 1 2", "fade 1 fade 1", "delay 1 fade 2 delay 1")
+  words = each("fade", "fade 1 2", "fade 3 / 6", "fade 1 fade 1", "delay 1 fade 2 delay 1")
   expect mistake_in("cue a\n1 @ 5 {words}")
     == "3: expected 'CHANNEL... @ LEVEL [delay SECONDS] [fade SECONDS]'"
   expect mistake_in("cue a\n1 @ fade 1").starts_with("3: 'fade 1' isn't a level")

@@ -5,6 +5,7 @@ import ./cue_file
 import ./plain_reader
 import ./sheet
 import ./show { Cue, Event, Show, Submaster, Times }
+import ./split { Split }
 import ./timeline_file
 import ./timing { max_millis }
 
@@ -12,9 +13,9 @@ const good_cues = """
   # A show with every part of the format.
   channels 1 2 3
   channels cyc a.b_c
-  cue 1 delay 0.25 follow 0 out fade 12 # slow
+  cue 1 delay 0.25 follow 0 out fade 12/6 # slow
     1-3 a.b_c @ 6553
-    cyc@12.5% fade 0 delay 3
+    cyc@12.5% fade 0/1.5 delay 3
   cue 11 fade 1000000000000 delay 2 follow 999999999989.875 1
     2 @ 65535
 
@@ -42,10 +43,10 @@ const good_timeline = """
   """
 
 // What may be put into a file.
-const marks = " \t\n\r#@->.,%+016eé\u{0}\u{b}\u{c}\u{85}\u{a0}\u{2028}\u{feff}"
+const marks = " \t\n\r#@->.,/%+016eé\u{0}\u{b}\u{c}\u{85}\u{a0}\u{2028}\u{feff}"
 
 const phrases =
-  "\r\n|->|65536|99999999999999999999|channels|cue|sub|curve|delay|fade|go|cyc| fade 1| 2"
+  "\r\n|->|65536|99999999999999999999|channels|cue|sub|curve|delay|fade|follow|go|cyc| fade 1| 2"
 
 const scraps: List<Text> = pieces(marks, :character) + phrases.split('|').map(phrase => "{phrase}")
 
@@ -176,7 +177,7 @@ test "a name is kept whole, with the times that follow it, or else it's refused"
   cues = "channels c\ncue {name} delay 1 fade 3\nsub {name}"
   match real_reading(cues, "0 go {name}") {
     :read(parsed, events) => {
-      expect parsed.cues == [Cue { name, times: Times { delay: 1000, fade: 3000 } }]
+      expect parsed.cues == [Cue { name, times: Times { delay: 1000, fade: Split.both(3000) } }]
       expect parsed.submasters == [Submaster { name }]
       expect events == [Event { at: 0, action: :go(0) }]
     }

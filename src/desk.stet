@@ -2,6 +2,8 @@
 import ./fade { Fade, Ticks }
 import ./level { Level, scale }
 import ./show { Look, Show, Submaster }
+import ./split { Split, Way }
+import ./timing { FrameRate, Millis, ticks }
 
 pub type Desk { pub readonly fades: List<Fade>, pub readonly sliders: List<Fade> }
 
@@ -14,20 +16,34 @@ pub fn Desk.new(show: Show) -> Desk {
 }
 
 // A channel's or a slider's fade after a change, which may have no target for it.
-pub spec fn after_change(fade: Fade, target: Level?, now: Ticks, duration: Ticks) -> Fade {
+pub spec fn after_change(
+  fade: Fade,
+  target: Level?,
+  now: Ticks,
+  time: Split,
+  rate: FrameRate,
+) -> Fade {
   to = target else return fade
-  Fade { from: fade.level_at(now), to, start: now, duration }
+  from = fade.level_at(now)
+  Fade { from, to, start: now, duration: (if to < from { time.down } else { time.up }) * rate }
+}
+
+// The fade time is chosen from the level that's really taken over.
+fn taken_over(fade: Fade, to: Level, now: Ticks, time: Split, rate: FrameRate) -> Fade {
+  claim result == after_change(fade, to, now, time, rate)
+
+  fade.redirected(now, to, ticks(time.going(Way.of(fade.level_at(now), to)), rate))
 }
 
 // Call this as the cue's delay ends.
-pub fn Desk.start_cue(edit self, look: Look, now: Ticks, duration: Ticks) {
+pub fn Desk.start_cue(edit self, look: Look, now: Ticks, time: Split, rate: FrameRate) {
   claim @fades.size == old @fades.size and @sliders == old @sliders
   claim every channel in 0..@fades.size {
-    @fades[channel] == after_change((old @fades)[channel], look.get(channel), now, duration)
+    @fades[channel] == after_change((old @fades)[channel], look.get(channel), now, time, rate)
   }
 
   // The audience sees no jump on any channel.
-  claim if duration > 0 {
+  claim if time.up > 0 and time.down > 0 {
     every channel in 0..@fades.size {
       @fades[channel].level_at(now) == (old @fades)[channel].level_at(now)
     }
@@ -39,27 +55,35 @@ pub fn Desk.start_cue(edit self, look: Look, now: Ticks, duration: Ticks) {
         == if _rest.has(other) {
           (old @fades)[other]
         } else {
-          after_change((old @fades)[other], look.get(other), now, duration)
+          after_change((old @fades)[other], look.get(other), now, time, rate)
         }
     }
 
-    @fades[channel] = @fades[channel].redirected(now, target, duration)
+    @fades[channel] = taken_over(@fades[channel], target, now, time, rate)
   }
 }
 
 // A slider that's already moving sets off again from where it has got to.
-pub fn Desk.slide(edit self, submaster: Size, to: Level, now: Ticks, duration: Ticks) {
+pub fn Desk.slide(
+  edit self,
+  submaster: Size,
+  to: Level,
+  now: Ticks,
+  time: Millis,
+  rate: FrameRate,
+) {
   claim @fades == old @fades and @sliders.size == old @sliders.size
   claim every other in 0..@sliders.size {
     @sliders[other] == after_change(
       (old @sliders)[other],
       if other == submaster { to } else { none },
       now,
-      duration,
+      Split.both(time),
+      rate,
     )
   }
 
-  @sliders[submaster] = @sliders[submaster].redirected(now, to, duration)
+  @sliders[submaster] = @sliders[submaster].redirected(now, to, ticks(time, rate))
 }
 
 spec fn contribution(submaster: Submaster, slider: Fade, channel: Size, now: Ticks) -> Level {

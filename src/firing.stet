@@ -3,7 +3,7 @@
 import ./fade { Fade, Ticks }
 import ./level { Level }
 import ./rules { Control, fade_after, fade_time, started, target }
-import ./schedule { Change, goes_before, in_order, is_schedule }
+import ./schedule { Change, Step, goes_before, in_order, is_schedule }
 import ./show { Event, Show }
 import ./timing { FrameRate }
 
@@ -22,7 +22,7 @@ pub proof fn lands_on_time(
   require is_schedule(changes, show, timeline), turn < changes.size
 
   spec start = changes[turn].start * rate
-  spec duration = fade_time(show, changes[turn].step) * rate
+  spec time = fade_time(show, changes[turn].step)
 
   require target(show, changes[turn].step, control) == to, start <= now
   require every other in changes {
@@ -32,6 +32,7 @@ pub proof fn lands_on_time(
   }
 
   spec from = rules.level(show, changes[..turn], control, start, rate)
+  spec duration = (if to < from { time.down } else { time.up }) * rate
   spec level = rules.level(show, changes, control, now, rate)
   claim level == Fade { from, to, start, duration }.level_at(now)
   claim if now >= start + duration { level == to }
@@ -40,6 +41,13 @@ pub proof fn lands_on_time(
   made = started(changes, now, rate)
   prove in_order(changes)
   unmentioned(show, changes, turn + 1, made, control, rate)
+}
+
+// Whether a step would take no time to move the control from this level.
+spec fn snaps(show: Show, step: Step, control: Control, from: Level) -> Bool {
+  to = target(show, step, control) else return false
+  time = fade_time(show, step)
+  (if to < from { time.down } else { time.up }) == 0
 }
 
 // The audience sees no jump: where cues start, the level is the one that the changes which started
@@ -54,14 +62,14 @@ pub proof fn never_jumps(
 ) {
   require in_order(changes), earlier <= changes.size
   require every i in 0..changes.size { (i < earlier) == (changes[i].start * rate < now) }
+
+  spec reached = rules.level(show, changes[..earlier], control, now, rate)
+
   require every change in changes {
-    if change.start * rate == now and fade_time(show, change.step) == 0 {
-      target(show, change.step, control) is none
-    }
+    if change.start * rate == now { not snaps(show, change.step, control, reached) }
   }
 
-  claim rules.level(show, changes, control, now, rate)
-    == rules.level(show, changes[..earlier], control, now, rate)
+  claim rules.level(show, changes, control, now, rate) == reached
 
   made = started(changes, now, rate)
   taken_over_smoothly(show, changes, earlier, made, control, now, rate)
@@ -111,13 +119,14 @@ proof fn taken_over_smoothly(
   rate: FrameRate,
 ) {
   require low <= high <= changes.size
+
+  spec reached = fade_after(show, changes[..low], control, rate).level_at(now)
+
   require every i in low..high {
-    changes[i].start * rate == now
-      and (fade_time(show, changes[i].step) > 0 or target(show, changes[i].step, control) is none)
+    changes[i].start * rate == now and not snaps(show, changes[i].step, control, reached)
   }
 
-  claim fade_after(show, changes[..high], control, rate).level_at(now)
-    == fade_after(show, changes[..low], control, rate).level_at(now)
+  claim fade_after(show, changes[..high], control, rate).level_at(now) == reached
 
   if low < high {
     taken_over_smoothly(show, changes, low, high - 1, control, now, rate)

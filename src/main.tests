@@ -361,3 +361,37 @@ test "a follow-on may fire at the latest time, but not after it" with scenarios 
     expect_mistake("timeline:2: the follow-on 'c' would fire after 1000000000000 seconds")
   })
 }
+
+test "a level's own time replaces both halves of the cue's" with scenarios {
+  cues = """
+    channels 1 2 3 lamp
+    cue enter delay 1 fade 4/30
+      1 @ 40000
+      2-3 @ 10000 fade 2/20 delay 0.5
+      lamp @ 100% fade 0
+    """
+  with_files(cues, "0 go enter\n", () => {
+    expect_rows("--fps 1", [
+      "frame,seconds,1,2,3,lamp",
+      "0,0.000,0,0,0,0",
+      "1,1.000,0,2500,2500,65535",
+      "2,2.000,10000,7500,7500,65535",
+      "3,3.000,20000,10000,10000,65535",
+      "4,4.000,30000,10000,10000,65535",
+      "5,5.000,40000,10000,10000,65535",
+    ])
+  })
+}
+
+test "a submaster's stored level can't have a time" with scenarios {
+  cues = """
+    channels 1
+    cue up
+      1 @ 100% fade 2/3
+    sub wash
+      1 @ 50% fade 2
+    """
+  with_files(cues, "0 go up\n", () => {
+    expect_mistake("cues:5: a submaster's level can't have a time")
+  })
+}

@@ -3,6 +3,7 @@
 import ./curve { Curve, Row }
 import ./level { Level }
 import ./show { Channel, Cue, Event, Follow, Look, Part, Show, Submaster, Times }
+import ./split { Split }
 import ./timing { Millis }
 
 pub data Refused { line: Int }
@@ -60,6 +61,12 @@ fn Statement.number(self, word: Str, places: Int, most: Int) -> Int {
 
 fn Statement.time(self, word: Str) -> Millis { @number(word, 3, 10.pow(15)) }
 
+fn Statement.split(self, word: Str) -> Split {
+  halves = word.split('/').map(half => @time(half))
+  @insist(halves.size <= 2)
+  Split { up: halves[0], down: halves[halves.size - 1] }
+}
+
 fn Statement.level(self, word: Str) -> Level {
   if not word.ends_with("%") { return @number(word, 0, 65_535) }
   exact = F64(@number(word[..word.size - 1], 3, 100_000)) * 65_535.0 / 100_000.0
@@ -105,7 +112,7 @@ fn Statement.times(self, words: [Text], take times: Times) -> Times {
   keywords = words.chunks(2).map(pair => pair[0]).join(" ")
   @insist(words.size % 2 == 0 and keywords is "" | "delay" | "fade" | "delay fade" | "fade delay")
   for pair in words.chunks(2) {
-    if pair[0] == "delay" { times.delay = @time(pair[1]) } else { times.fade = @time(pair[1]) }
+    if pair[0] == "delay" { times.delay = @time(pair[1]) } else { times.fade = @split(pair[1]) }
   }
 
   times

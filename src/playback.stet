@@ -44,10 +44,10 @@ fn Playback.advance(edit self, now: Ticks) {
     match change.step {
       :take_over(cue, index) => {
         part = @show.cues[cue].parts[index]
-        @desk.start_cue(part.look, start, ticks(part.times.fade, @rate))
+        @desk.start_cue(part.look, start, part.times.fade, @rate)
       }
       :empty_cue => {}
-      :slide(submaster, to, fade) => @desk.slide(submaster, to, start, ticks(fade, @rate))
+      :slide(submaster, to, fade) => @desk.slide(submaster, to, start, fade, @rate)
     }
 
     @made += 1

@@ -1,8 +1,9 @@
 import ./show { Channel, Cue, Part, Times }
+import ./split { Split }
 import ./timing { Millis }
 
 fn cue(delay: Millis, fade: Millis, levels: List<(Size, Level)>) -> Cue {
-  times = Times { delay, fade }
+  times = Times { delay, fade: Split.both(fade) }
   if levels.is_empty() { return Cue { name: "", times } }
   Cue { name: "", times, parts: [Part { times, look: Map.of_pairs(levels) }] }
 }

@@ -6,7 +6,8 @@ import ./fade { Fade, Ticks }
 import ./level { Level, scale }
 import ./schedule { Change, Step, part_of }
 import ./show { Show }
-import ./timing { FrameRate, Millis }
+import ./split { Split }
+import ./timing { FrameRate }
 
 // Something that fades: the level that the cues give a channel, or a submaster's slider.
 pub type Control = channel(Size) | slider(Size)
@@ -20,11 +21,11 @@ pub spec fn target(show: Show, step: Step, control: Control) -> Level? {
   }
 }
 
-pub spec fn fade_time(show: Show, step: Step) -> Millis {
+pub spec fn fade_time(show: Show, step: Step) -> Split {
   match step {
-    :take_over(cue, part) => part_of(show, cue, part)?.times.fade else 0
-    :slide(_, _, fade) => fade
-    else => 0
+    :take_over(cue, part) => part_of(show, cue, part)?.times.fade else Split {}
+    :slide(_, _, fade) => Split.both(fade)
+    else => Split {}
   }
 }
 
@@ -36,7 +37,8 @@ pub spec fn fade_after(show: Show, changes: [Change], control: Control, rate: Fr
     before,
     target(show, last.step, control),
     last.start * rate,
-    fade_time(show, last.step) * rate,
+    fade_time(show, last.step),
+    rate,
   )
 }
 

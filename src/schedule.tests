@@ -1,7 +1,7 @@
 import ./show { Cue, Times }
 
 test "changes go by their starts, then by their firings, and then by their lines" {
-  late = Part { times: Times { delay: 10, fade: 3 } }
+  late = Part { times: Times { delay: 10 } }
   show = Show { cues: [Cue { name: "late", parts: [late] }, Cue { name: "prompt" }] }
   timeline = [
     Event { at: 10, action: :slide(0, 9, 7) },

@@ -27,10 +27,13 @@ table Rate | fps: FrameRate {
 // A show has three channels. Each has a level here, or isn't mentioned.
 type Levels = [u16?; 3]
 
-// What's written after a channel's level.
-data OwnTimes { delay: Time?, fade: Time? }
+// With no `down`, it's written as a single time.
+data Times { up: Time, down: Time? }
 
-data ModelCue { delay: Time, fade: Time, levels: Levels, own: [OwnTimes; 3] }
+// What's written after a channel's level.
+data OwnTimes { delay: Time?, fade: Times? }
+
+data ModelCue { delay: Time, fade: Times, levels: Levels, own: [OwnTimes; 3] }
 
 // There are only a few cues, so that the same one is often fired again.
 type CueNumber = Int where 0 <= it < 3
@@ -66,9 +69,13 @@ fn Model.millis(self, time: Time) -> LongMillis { @lengths[Int(time)] }
 
 // A fade of one channel or slider. Its times are in seconds, multiplied by 1000 and by the frame
 // rate.
-data Move { start: Int, fired: Int, line: Int, length: Int, target: Int }
+data Move { start: Int, fired: Int, line: Int, up: Int, down: Int, target: Int }
 
 fn Move.rank(self) -> (Int, Int, Int) { (@start, @fired, @line) }
+
+fn Move.length(self, from: Int) -> Int {
+  if @target < from { @down } else { @up }
+}
 
 fn Model.time(self, time: Time) -> Int { @millis(time) * @fps }
 
@@ -79,8 +86,9 @@ fn Model.cue_moves(self, channel: Int) -> List<Move> {
     cue = @cues[number]
     target = cue.levels[channel] else continue
     start = @time(at) + @time(cue.own[channel].delay else cue.delay)
-    length = @time(cue.own[channel].fade else cue.fade)
-    moves.push(Move { start, fired: @time(at), line, length, target })
+    fade = cue.own[channel].fade else cue.fade
+    (up, down) = (@time(fade.up), @time(fade.down else fade.up))
+    moves.push(Move { start, fired: @time(at), line, up, down, target })
   }
 
   moves
@@ -90,23 +98,28 @@ fn Model.slider_moves(self, sub: Int) -> List<Move> {
   var moves = List<Move>()
   for line, step in @steps {
     if step is :slide(at, moved, target, fade) and moved == sub {
-      moves.push(Move { start: @time(at), fired: @time(at), line, length: @time(fade), target })
+      (start, length) = (@time(at), @time(fade))
+      moves.push(Move { start, fired: start, line, up: length, down: length, target })
     }
   }
 
   moves
 }
 
+fn taken_from(moves: [Move], taker: Move) -> Int {
+  reached(moves.filter(move => move.rank() < taker.rank()), taker.start)
+}
+
 fn reached(moves: [Move], now: Int) -> Int {
   latest = moves.filter(move => move.start <= now).max_by(move => move.rank()) else return 0
-  if now >= latest.start + latest.length { return latest.target }
-  from = reached(moves.filter(move => move.rank() < latest.rank()), latest.start)
-  from + Int(i128(latest.target - from) * i128(now - latest.start) / i128(latest.length))
+  from = taken_from(moves, latest)
+  if now >= latest.start + latest.length(from) { return latest.target }
+  from + Int(i128(latest.target - from) * i128(now - latest.start) / i128(latest.length(from)))
 }
 
 fn lands_at(moves: [Move]) -> Int {
   latest = moves.max_by(move => move.rank()) else return 0
-  latest.start + latest.length
+  latest.start + latest.length(taken_from(moves, latest))
 }
 
 fn nearest(x: F64) -> Int { x.round().to_int() else panic("a level is finite") }
@@ -177,16 +190,22 @@ fn level_lines(levels: Levels, endings: Endings = ["", "", ""]) -> Text {
 
 fn ModelCurve.rows(self) -> Text { "0 -> {@bottom}\n{@knee} -> {@at_knee}\n65535 -> {@top}\n" }
 
-fn Model.clause(self, keyword: Str, given: Time?) -> Text {
-  time = given else return ""
-  " {keyword} {seconds(@millis(time))}"
+fn single(time: Time) -> Times { Times { up: time, down: none } }
+
+fn Model.clause(self, keyword: Str, given: Times?) -> Text {
+  times = given else return ""
+  down = times.down.map(time => "/{seconds(@millis(time))}") else ""
+  " {keyword} {seconds(@millis(times.up))}{down}"
 }
 
 fn Model.cue_text(self, endings: Endings = ["", "", ""]) -> Text {
   var text = "channels c0 c1 c2\n"
   for number, cue in @cues {
-    text.add("cue q{number}{@clause("delay", cue.delay)}{@clause("fade", cue.fade)}")
-    own_times = arrays.map(cue.own, own => @clause("fade", own.fade) + @clause("delay", own.delay))
+    text.add("cue q{number}{@clause("delay", single(cue.delay))}{@clause("fade", cue.fade)}")
+    own_times = arrays.map(
+      cue.own,
+      own => @clause("fade", own.fade) + @clause("delay", own.delay.map(single)),
+    )
     text.add("{endings[number]}\n{level_lines(cue.levels, own_times)}")
   }
 

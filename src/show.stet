@@ -2,6 +2,7 @@
 // referred to by their positions in the show.
 import ./curve { Curve }
 import ./level { Level }
+import ./split { Split }
 import ./timing { Millis }
 
 // A curve can be a long table, so the channels that use it share it.
@@ -13,7 +14,7 @@ pub type Look = Map<Size, Level>
 // Each firing of a cue fires the cue `next`, this long after it.
 pub data Follow { after: Millis, next: Size }
 
-pub data Times { delay: Millis = 0, fade: Millis = 0 }
+pub data Times { delay: Millis = 0, fade: Split = Split {} }
 
 // Those of a cue's channels that have the same times.
 pub data Part { times: Times = Times {}, look: Look = Map() }

@@ -1,5 +1,6 @@
 // What the cue file and the timeline have in common: lines, comments, times and levels.
 import ./level { Level, full }
+import ./split { Split }
 import ./timing { Millis, max_millis }
 
 // Something that's wrong in a file, and the number of its line.
@@ -78,6 +79,12 @@ pub fn parse_seconds(word: Str) -> Millis? {
   Millis.of(try thousandths(word))
 }
 
+// Reads UP/DOWN, or a single time that serves both ways.
+fn parse_split(word: Str) -> Split? {
+  (up, down) = word.cut('/')
+  Split { up: try parse_seconds(up), down: try parse_seconds(down else up) }
+}
+
 // A percentage is rounded to the nearest level, with halves going up.
 fn parse_level(word: Str) -> Level? {
   claim if word.strip_suffix("%") is some(digits) {
@@ -107,6 +114,13 @@ pub fn Line.seconds(self, word: Str) -> Millis {
   claim if succeeds { parse_seconds(word) == result } else { parse_seconds(word) is none }
 
   parse_seconds(word) else fail @mistake("'{word}' isn't a time: expected {seconds_help}")
+}
+
+pub fn Line.split_seconds(self, word: Str) -> Split {
+  claim if succeeds { parse_split(word) == result } else { parse_split(word) is none }
+
+  parse_split(word)
+    else fail @mistake("'{word}' isn't a time: expected {seconds_help}, or two of those as UP/DOWN")
 }
 
 pub fn Line.level(self, word: Str) -> Level {

@@ -71,6 +71,12 @@ test "what isn't a time is refused" {
   expect parse_seconds(word) is none
 }
 
+test "a split time is two times in one word, and a single one serves both ways" {
+  expect parse_split("3/0.5") == Split { up: 3000, down: 500 }
+  expect parse_split("3") == Split { up: 3000, down: 3000 }
+  expect parse_split(each("", "/", "3/", "/3", "1/2/3", "1//2", "1/1000000000000.001")) is none
+}
+
 test "a level is a 16-bit number or a percentage" {
   expect parse_level("0") == 0
   expect parse_level("65535") == full

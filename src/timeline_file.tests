@@ -38,3 +38,7 @@ test "follow-ons are read as if they were written beneath their firing" {
   expect parse("5 go a\n7 go c\n1 go b", show)
     == parse("5 go a\n7 go b\n7 go c\n7 go c\n1 go b\n1 go c", by_hand)
 }
+
+test "the timeline has no split times" {
+  expect mistake_in(each("1/2 go a", "0 sub s @ 5 fade 1/2")).starts_with("1: '1/2' isn't a time")
+}
