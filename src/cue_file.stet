@@ -149,7 +149,7 @@ fn Clauses.of(words: [Str]) -> Clauses? {
 // A time that the line leaves out comes from `others`.
 fn Clauses.times(self, line: Line, others: Times) -> Times {
   Times {
-    delay: if @delay is some(word) { line.seconds(word) } else { others.delay },
+    delay: if @delay is some(word) { line.split_seconds(word) } else { others.delay },
     fade: if @fade is some(word) { line.split_seconds(word) } else { others.fade },
   }
 }

@@ -6,7 +6,9 @@ fn mistake_in(rest: Str) -> Text {
   "no mistake"
 }
 
-fn times(delay: Millis, fade: Millis) -> Times { Times { delay, fade: Split.both(fade) } }
+fn times(delay: Millis, fade: Millis) -> Times {
+  Times { delay: Split.both(delay), fade: Split.both(fade) }
+}
 
 fn simple_cue(name: Str, timed: Times, look: Look) -> Cue {
   Cue { name, times: timed, parts: [Part { times: timed, look }] }
@@ -42,6 +44,8 @@ test "mistakes in channels" {
 
 test "mistakes in a cue's heading" {
   expect mistake_in("cue a\ncue a") == "3: there's already a cue 'a'"
+  time = each("3/", "/6", "1/2/3")
+  expect mistake_in("cue a {each("delay", "fade")} {time}").starts_with("2: '{time}' isn't a time")
   expect mistake_in("cue a fade -1").starts_with("2: '-1' isn't a time")
   expect mistake_in(each("cue a fade", "cue a fade 1 fade 2", "cue a wait 1", "cue a fade 3 / 6"))
     == "2: expected 'cue NAME [delay SECONDS] [fade SECONDS] [follow SECONDS NEXT]'"

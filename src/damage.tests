@@ -16,7 +16,7 @@ const good_cues = """
   cue 1 delay 0.25 follow 0 out fade 12/6 # slow
     1-3 a.b_c @ 6553
     cyc@12.5% fade 0/1.5 delay 3
-  cue 11 fade 1000000000000 delay 2 follow 999999999989.875 1
+  cue 11 fade 1000000000000 delay 2/0 follow 999999999989.875 1
     2 @ 65535
 
   cue out
@@ -177,7 +177,8 @@ test "a name is kept whole, with the times that follow it, or else it's refused"
   cues = "channels c\ncue {name} delay 1 fade 3\nsub {name}"
   match real_reading(cues, "0 go {name}") {
     :read(parsed, events) => {
-      expect parsed.cues == [Cue { name, times: Times { delay: 1000, fade: Split.both(3000) } }]
+      expect parsed.cues
+        == [Cue { name, times: Times { delay: Split.both(1000), fade: Split.both(3000) } }]
       expect parsed.submasters == [Submaster { name }]
       expect events == [Event { at: 0, action: :go(0) }]
     }

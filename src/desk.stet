@@ -35,7 +35,12 @@ fn taken_over(fade: Fade, to: Level, now: Ticks, time: Split, rate: FrameRate) -
   fade.redirected(now, to, ticks(time.going(Way.of(fade.level_at(now), to)), rate))
 }
 
-// Call this as the cue's delay ends.
+// Returns which way each of the look's channels has to go from here, in the look's order.
+pub fn Desk.ways(self, look: Look, now: Ticks) -> List<Way> {
+  look.map((channel, target) => Way.of(@fades[channel].level_at(now), target))
+}
+
+// Call this as these channels' delay ends.
 pub fn Desk.start_cue(edit self, look: Look, now: Ticks, time: Split, rate: FrameRate) {
   claim @fades.size == old @fades.size and @sliders == old @sliders
   claim every channel in 0..@fades.size {

@@ -24,10 +24,10 @@ pub proof fn lands_on_time(
   spec start = changes[turn].start * rate
   spec time = fade_time(show, changes[turn].step)
 
-  require target(show, changes[turn].step, control) == to, start <= now
-  require every other in changes {
+  require target(show, changes, turn, control, rate) == to, start <= now
+  require every i, other in changes {
     if goes_before(changes[turn], other) and other.start * rate <= now {
-      target(show, other.step, control) is none
+      target(show, changes, i, control, rate) is none
     }
   }
 
@@ -43,9 +43,9 @@ pub proof fn lands_on_time(
   unmentioned(show, changes, turn + 1, made, control, rate)
 }
 
-// Whether a step would take no time to move the control from this level.
-spec fn snaps(show: Show, step: Step, control: Control, from: Level) -> Bool {
-  to = target(show, step, control) else return false
+// Whether a step would take no time to get from this level to its target, if it has one.
+spec fn snaps(show: Show, step: Step, from: Level, goal: Level?) -> Bool {
+  to = goal else return false
   time = fade_time(show, step)
   (if to < from { time.down } else { time.up }) == 0
 }
@@ -65,8 +65,10 @@ pub proof fn never_jumps(
 
   spec reached = rules.level(show, changes[..earlier], control, now, rate)
 
-  require every change in changes {
-    if change.start * rate == now { not snaps(show, change.step, control, reached) }
+  require every i, change in changes {
+    if change.start * rate == now {
+      not snaps(show, change.step, reached, target(show, changes, i, control, rate))
+    }
   }
 
   claim rules.level(show, changes, control, now, rate) == reached
@@ -85,7 +87,7 @@ pub proof fn leaves_alone(
   rate: FrameRate,
 ) {
   require in_order(changes), turn < changes.size
-  require now < changes[turn].start * rate or target(show, changes[turn].step, control) is none
+  require now < changes[turn].start * rate or target(show, changes, turn, control, rate) is none
   claim rules.level(show, changes, control, now, rate)
     == rules.level(show, changes.without(turn), control, now, rate)
 
@@ -102,7 +104,7 @@ proof fn unmentioned(
   rate: FrameRate,
 ) {
   require low <= high <= changes.size
-  require every i in low..high { target(show, changes[i].step, control) is none }
+  require every i in low..high { target(show, changes, i, control, rate) is none }
   claim fade_after(show, changes[..high], control, rate)
     == fade_after(show, changes[..low], control, rate)
 
@@ -123,7 +125,8 @@ proof fn taken_over_smoothly(
   spec reached = fade_after(show, changes[..low], control, rate).level_at(now)
 
   require every i in low..high {
-    changes[i].start * rate == now and not snaps(show, changes[i].step, control, reached)
+    changes[i].start * rate == now
+      and not snaps(show, changes[i].step, reached, target(show, changes, i, control, rate))
   }
 
   claim fade_after(show, changes[..high], control, rate).level_at(now) == reached
@@ -134,7 +137,7 @@ proof fn taken_over_smoothly(
 }
 
 proof fn dropped(show: Show, changes: [Change], turn: Size, control: Control, rate: FrameRate) {
-  require turn < changes.size, target(show, changes[turn].step, control) is none
+  require turn < changes.size, target(show, changes, turn, control, rate) is none
   claim fade_after(show, changes, control, rate)
     == fade_after(show, changes.without(turn), control, rate)
 

@@ -112,7 +112,7 @@ fn Statement.times(self, words: [Text], take times: Times) -> Times {
   keywords = words.chunks(2).map(pair => pair[0]).join(" ")
   @insist(words.size % 2 == 0 and keywords is "" | "delay" | "fade" | "delay fade" | "fade delay")
   for pair in words.chunks(2) {
-    if pair[0] == "delay" { times.delay = @time(pair[1]) } else { times.fade = @split(pair[1]) }
+    if pair[0] == "delay" { times.delay = @split(pair[1]) } else { times.fade = @split(pair[1]) }
   }
 
   times

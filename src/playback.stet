@@ -2,9 +2,10 @@
 import ./desk { Desk }
 import ./fade { Ticks }
 import ./level { Level }
-import ./rules { fade_after }
+import ./rules { FiredPart, fade_after }
 import ./schedule { Change, in_order }
-import ./show { Event, Show }
+import ./show { Event, Look, Show }
+import ./split { Way }
 import ./timing { FrameRate, ticks }
 
 pub type Playback {
@@ -13,6 +14,8 @@ pub type Playback {
   pub readonly rate: FrameRate,
   made: Size = 0,  // How many of the changes the desk has seen.
   desk: Desk,
+  // From Desk.ways, for each split delay that's running.
+  waiting: Map<FiredPart, List<Way>> = Map(),
 }
   claim in_order(@changes) and @made <= @changes.size
   claim @desk.fades.size == @show.channels.size and @desk.sliders.size == @show.submasters.size
@@ -31,6 +34,11 @@ pub fn Playback.new(take show: Show, timeline: [Event], rate: FrameRate) -> Play
   Playback { changes: schedule.of(show, timeline), rate, desk: Desk.new(show), show }
 }
 
+// Returns the levels of the channels that were going this way.
+fn going(way: Way, look: Look, ways: [Way]) -> Look {
+  look.filter((channel, _) => look.position(channel) is some(at) and ways[at] == way)
+}
+
 // Each change is made at its own start, and not at `now`, so it doesn't matter where frames fall.
 fn Playback.advance(edit self, now: Ticks) {
   // Time may skip ahead between calls, but it can't go back past a change.
@@ -42,9 +50,19 @@ fn Playback.advance(edit self, now: Ticks) {
     change = @changes[@made]
     start = ticks(change.start, @rate)
     match change.step {
-      :take_over(cue, index) => {
+      :take_all(cue, index) => {
         part = @show.cues[cue].parts[index]
         @desk.start_cue(part.look, start, part.times.fade, @rate)
+      }
+      :choose_delays(cue, index) => {
+        fired = FiredPart { position: change.position, cue, part: index }
+        @waiting[fired] = @desk.ways(@show.cues[cue].parts[index].look, start)
+      }
+      :take_some(cue, index, way) => {
+        fired = FiredPart { position: change.position, cue, part: index }
+        part = @show.cues[cue].parts[index]
+        @desk.start_cue(going(way, part.look, @waiting[fired]), start, part.times.fade, @rate)
+        if way == part.times.delay.slower_way() { @waiting.swap_remove(fired) }
       }
       :empty_cue => {}
       :slide(submaster, to, fade) => @desk.slide(submaster, to, start, fade, @rate)
@@ -79,17 +97,19 @@ pub fn Playback.levels_at(edit self, now: Ticks) -> List<Level> {
   List.filled_by(requests.size, channel => @show.channels[channel].curve.output(requests[channel]))
 }
 
-// Returns when the last change has started and everything is at rest. A fade that's interrupted
-// never ends, so this has to play the rest of the show.
+// Returns when every change that's used has started and everything is at rest. A fade that's
+// interrupted never ends, so this has to play the rest of the show.
 pub fn Playback.end(take self) -> Ticks {
   // The show is over then, and no sooner.
   claim every now: Ticks {
     rules.is_over(old @show, old @changes, now, old @rate) == (result <= now)
   }
 
-  last_start = ticks(@changes.last()?.start else 0, @rate)
-  @advance(last_start)
-  max(last_start, @desk.rests_at())
+  @advance(ticks(@changes.last()?.start else 0, @rate))
+
+  // Half of a split delay only counts if it takes a channel, and then the desk can't rest sooner.
+  last = @changes.last_where(change => change.step is not :take_some(_, _, _))
+  max(ticks(last?.start else 0, @rate), @desk.rests_at())
 }
 
 // The desk and the rules each pick the highest of the same contributions.

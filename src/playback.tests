@@ -3,7 +3,7 @@ import ./split { Split }
 import ./timing { Millis }
 
 fn cue(delay: Millis, fade: Millis, levels: List<(Size, Level)>) -> Cue {
-  times = Times { delay, fade: Split.both(fade) }
+  times = Times { delay: Split.both(delay), fade: Split.both(fade) }
   if levels.is_empty() { return Cue { name: "", times } }
   Cue { name: "", times, parts: [Part { times, look: Map.of_pairs(levels) }] }
 }

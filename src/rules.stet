@@ -6,16 +6,29 @@ import ./fade { Fade, Ticks }
 import ./level { Level, scale }
 import ./schedule { Change, Step, part_of }
 import ./show { Show }
-import ./split { Split }
+import ./split { Split, Way }
 import ./timing { FrameRate }
 
 // Something that fades: the level that the cues give a channel, or a submaster's slider.
 pub type Control = channel(Size) | slider(Size)
 
-// Where a step sends a control, or none if it doesn't mention it.
-pub spec fn target(show: Show, step: Step, control: Control) -> Level? {
-  match (step, control) {
-    (:take_over(cue, part), :channel(channel)) => part_of(show, cue, part)?.look.get(channel)
+// A part of a cue, as it's fired by the event at this position in the timeline.
+pub data FiredPart { position: Size, cue: Size, part: Size }
+
+// All that the changes so far have done to a control.
+pub spec data Track {
+  fade: Fade,
+  ways: SpecMap<FiredPart, Way>,  // Which half of each split delay it was given.
+}
+
+// Where a change sends a control, or none if it doesn't take it over.
+pub spec fn Track.target(self, show: Show, change: Change, control: Control) -> Level? {
+  match (change.step, control) {
+    (:take_all(cue, part), :channel(channel)) => part_of(show, cue, part)?.look.get(channel)
+    (:take_some(cue, part, way), :channel(channel)) => {
+      if @ways.get(FiredPart { position: change.position, cue, part }) != way { return none }
+      part_of(show, cue, part)?.look.get(channel)
+    }
     (:slide(moved, to, _), :slider(submaster)) if moved == submaster => to
     else => none
   }
@@ -23,23 +36,55 @@ pub spec fn target(show: Show, step: Step, control: Control) -> Level? {
 
 pub spec fn fade_time(show: Show, step: Step) -> Split {
   match step {
-    :take_over(cue, part) => part_of(show, cue, part)?.times.fade else Split {}
+    :take_all(cue, part) | :take_some(cue, part, _) => part_of(show, cue, part)?.times.fade
+      else Split {}
     :slide(_, _, fade) => Split.both(fade)
     else => Split {}
   }
 }
 
-// A control's fade once all of these changes have been made, each at its own start.
+pub spec fn Track.after(
+  self,
+  show: Show,
+  change: Change,
+  control: Control,
+  rate: FrameRate,
+) -> Track {
+  now = change.start * rate
+  if change.step is :choose_delays(cue, part)
+      and control is :channel(channel)
+      and part_of(show, cue, part)?.look.get(channel) is some(to) {
+    way: Way = if to < @fade.level_at(now) { :down } else { :up }
+    return Track {
+      ..self,
+      ways: @ways.with_entry(FiredPart { position: change.position, cue, part }, way),
+    }
+  }
+
+  time = fade_time(show, change.step)
+  Track { ..self, fade: after_change(@fade, @target(show, change, control), now, time, rate) }
+}
+
+// A control once all of these changes have been made, each at its own start.
+pub spec fn track_after(show: Show, changes: [Change], control: Control, rate: FrameRate) -> Track {
+  last = changes.last() else return Track { fade: Fade {}, ways: SpecMap<FiredPart, Way>() }
+  track_after(show, changes[..changes.size - 1], control, rate).after(show, last, control, rate)
+}
+
 pub spec fn fade_after(show: Show, changes: [Change], control: Control, rate: FrameRate) -> Fade {
-  last = changes.last() else return Fade {}
-  before = fade_after(show, changes[..changes.size - 1], control, rate)
-  after_change(
-    before,
-    target(show, last.step, control),
-    last.start * rate,
-    fade_time(show, last.step),
-    rate,
-  )
+  track_after(show, changes, control, rate).fade
+}
+
+// Where the change whose turn this is sends a control, or none if it doesn't take it over.
+pub spec fn target(
+  show: Show,
+  changes: [Change],
+  turn: Int,
+  control: Control,
+  rate: FrameRate,
+) -> Level? {
+  change = try changes.get(turn)
+  track_after(show, changes[..turn], control, rate).target(show, change, control)
 }
 
 // How many of a schedule's changes have started.
@@ -115,9 +160,20 @@ pub spec fn are_outputs(
 
 spec fn has_landed(fade: Fade, now: Int) -> Bool { fade.start + fade.duration <= now }
 
-// Whether every change has started, and every channel's and slider's last fade has landed.
+// Whether this change ends a half of a split delay that no channel was given.
+pub spec fn is_unused(show: Show, changes: [Change], turn: Int, rate: FrameRate) -> Bool {
+  changes.get(turn)?.step is some(:take_some(_, _, _)) and every channel in 0..show.channels.size {
+    target(show, changes, turn, :channel(channel), rate) is none
+  }
+}
+
+// Whether every change that's used has started, and every channel's and slider's last fade has
+// landed.
 pub spec fn is_over(show: Show, changes: [Change], now: Int, rate: FrameRate) -> Bool {
-  all_started = every change in changes { change.start * rate <= now }
+  all_started = every turn, change in changes {
+    change.start * rate <= now or is_unused(show, changes, turn, rate)
+  }
+
   channels_landed = every channel in 0..show.channels.size {
     has_landed(fade_after(show, changes, :channel(channel), rate), now)
   }

@@ -2,11 +2,16 @@
 // is in milliseconds, so the frame rate can't affect it.
 import ./level { Level }
 import ./show { Action, Event, Part, Show }
+import ./split { Way }
 import ./timing { Millis, StartMillis }
 
+// Which channels get which half of a split delay depends on their levels. So both halves have a
+// step, and it's left to playback to find their channels.
 pub type Step =
-  | take_over(cue: Size, part: Size)  // The part's delay ends.
-  | empty_cue                         // The delay of a cue with no channels ends.
+  | take_all(cue: Size, part: Size)             // The part's single delay ends.
+  | choose_delays(cue: Size, part: Size)        // A part with a split delay is fired.
+  | take_some(cue: Size, part: Size, way: Way)  // One half of that delay ends.
+  | empty_cue                                   // The delay of a cue with no channels ends.
   | slide(submaster: Size, to: Level, fade: Millis)
 
 // A step, with the time at which it happens.
@@ -24,10 +29,20 @@ pub spec fn part_of(show: Show, cue: Size, part: Size) -> Part? {
 // How long after the action a step happens, or none if the action has no such step.
 pub spec fn delay_of(step: Step, action: Action, show: Show) -> Millis? {
   match step {
-    :take_over(cue, part) if action == :go(cue) => part_of(show, cue, part)?.times.delay
-    :empty_cue
-      if action is :go(cue) and show.cues.get(cue) is some(fired) and fired.parts.is_empty() =>
-        fired.times.delay
+    :take_all(cue, part) if action == :go(cue) => {
+      delay = try part_of(show, cue, part)?.times.delay
+      if delay.up == delay.down { delay.up } else { none }
+    }
+    :choose_delays(cue, part) | :take_some(cue, part, _) if action == :go(cue) => {
+      delay = try part_of(show, cue, part)?.times.delay
+      if delay.up == delay.down { return none }
+      :take_some(_, _, way) = step else return 0
+      if way == :down { delay.down } else { delay.up }
+    }
+    :empty_cue if action is :go(cue) => {
+      fired = try show.cues.get(cue)
+      if fired.parts.is_empty() { fired.times.delay.up } else { none }
+    }
     :slide(submaster, to, fade) if action == :slide(submaster, to, fade) => 0
     else => none
   }
@@ -41,7 +56,12 @@ pub spec fn Change.follows(self, show: Show, timeline: [Event]) -> Bool {
 
 // Orders the steps of one event.
 spec fn Step.rank(self) -> Int {
-  if self is :take_over(_, part) { part } else { 0 }
+  match self {
+    :take_all(_, part) | :choose_delays(_, part) => 3 * part
+    :take_some(_, part, :up) => 3 * part + 1
+    :take_some(_, part, :down) => 3 * part + 2
+    :empty_cue | :slide(_, _, _) => 0
+  }
 }
 
 spec fn is_listed_before(a: Change, b: Change) -> Bool {
@@ -83,9 +103,16 @@ fn add_steps(edit changes: List<Change>, position: Size, show: Show, timeline: [
   event = timeline[position]
   match event.action {
     :go(cue) if show.cues[cue].parts.is_empty() =>
-      changes.push(change_for(event, position, show.cues[cue].times.delay, :empty_cue))
+      changes.push(change_for(event, position, show.cues[cue].times.delay.up, :empty_cue))
     :go(cue) => for index, part in show.cues[cue].parts {
-      changes.push(change_for(event, position, part.times.delay, :take_over(cue, index)))
+      delay = part.times.delay
+      if delay.up == delay.down {
+        changes.push(change_for(event, position, delay.up, :take_all(cue, index)))
+      } else {
+        changes.push(change_for(event, position, 0, :choose_delays(cue, index)))
+        changes.push(change_for(event, position, delay.up, :take_some(cue, index, :up)))
+        changes.push(change_for(event, position, delay.down, :take_some(cue, index, :down)))
+      }
     }
     :slide(submaster, to, fade) =>
       changes.push(change_for(event, position, 0, :slide(submaster, to, fade)))

@@ -31,9 +31,9 @@ type Levels = [u16?; 3]
 data Times { up: Time, down: Time? }
 
 // What's written after a channel's level.
-data OwnTimes { delay: Time?, fade: Times? }
+data OwnTimes { delay: Times?, fade: Times? }
 
-data ModelCue { delay: Time, fade: Times, levels: Levels, own: [OwnTimes; 3] }
+data ModelCue { delay: Times, fade: Times, levels: Levels, own: [OwnTimes; 3] }
 
 // There are only a few cues, so that the same one is often fired again.
 type CueNumber = Int where 0 <= it < 3
@@ -80,15 +80,21 @@ fn Move.length(self, from: Int) -> Int {
 fn Model.time(self, time: Time) -> Int { @millis(time) * @fps }
 
 fn Model.cue_moves(self, channel: Int) -> List<Move> {
-  var moves = List<Move>()
+  var firings = List<(Time, Int, CueNumber)>(), moves = List<Move>()
   for line, step in @steps {
-    :go(at, number) = step else continue
+    if step is :go(at, number) { firings.push((at, line, number)) }
+  }
+
+  // A firing's delay depends on the moves of those before it.
+  for (at, line, number) in firings.sorted_by(firing => (@time(firing.0), firing.1)) {
     cue = @cues[number]
     target = cue.levels[channel] else continue
-    start = @time(at) + @time(cue.own[channel].delay else cue.delay)
+    delay = cue.own[channel].delay else cue.delay
     fade = cue.own[channel].fade else cue.fade
     (up, down) = (@time(fade.up), @time(fade.down else fade.up))
-    moves.push(Move { start, fired: @time(at), line, up, down, target })
+    undelayed = Move { start: @time(at), fired: @time(at), line, up, down, target }
+    wait = if target < taken_from(moves, undelayed) { delay.down else delay.up } else { delay.up }
+    moves.push(Move { ..undelayed, start: @time(at) + @time(wait) })
   }
 
   moves
@@ -149,7 +155,7 @@ fn Model.level(self, channel: Int, now: Int) -> Int {
 fn Model.is_over(self, now: Int) -> Bool {
   all_started = @steps.all(step => match step {
     :go(at, cue) if @cues[cue].levels.all(level => level is none) =>
-      @time(at) + @time(@cues[cue].delay) <= now
+      @time(at) + @time(@cues[cue].delay.up) <= now
     :go(at, _) | :slide(at, _, _, _) => @time(at) <= now
   })
 
@@ -190,8 +196,6 @@ fn level_lines(levels: Levels, endings: Endings = ["", "", ""]) -> Text {
 
 fn ModelCurve.rows(self) -> Text { "0 -> {@bottom}\n{@knee} -> {@at_knee}\n65535 -> {@top}\n" }
 
-fn single(time: Time) -> Times { Times { up: time, down: none } }
-
 fn Model.clause(self, keyword: Str, given: Times?) -> Text {
   times = given else return ""
   down = times.down.map(time => "/{seconds(@millis(time))}") else ""
@@ -201,11 +205,8 @@ fn Model.clause(self, keyword: Str, given: Times?) -> Text {
 fn Model.cue_text(self, endings: Endings = ["", "", ""]) -> Text {
   var text = "channels c0 c1 c2\n"
   for number, cue in @cues {
-    text.add("cue q{number}{@clause("delay", single(cue.delay))}{@clause("fade", cue.fade)}")
-    own_times = arrays.map(
-      cue.own,
-      own => @clause("fade", own.fade) + @clause("delay", own.delay.map(single)),
-    )
+    text.add("cue q{number}{@clause("delay", cue.delay)}{@clause("fade", cue.fade)}")
+    own_times = arrays.map(cue.own, own => @clause("fade", own.fade) + @clause("delay", own.delay))
     text.add("{endings[number]}\n{level_lines(cue.levels, own_times)}")
   }
 

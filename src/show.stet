@@ -14,7 +14,7 @@ pub type Look = Map<Size, Level>
 // Each firing of a cue fires the cue `next`, this long after it.
 pub data Follow { after: Millis, next: Size }
 
-pub data Times { delay: Millis = 0, fade: Split = Split {} }
+pub data Times { delay: Split = Split {}, fade: Split = Split {} }
 
 // Those of a cue's channels that have the same times.
 pub data Part { times: Times = Times {}, look: Look = Map() }

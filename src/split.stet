@@ -20,3 +20,7 @@ pub fn Split.going(self, way: Way) -> Millis {
     :down => @down
   }
 }
+
+pub fn Split.slower_way(self) -> Way {
+  if @down > @up { :down } else { :up }
+}
