@@ -32,7 +32,8 @@ pub spec fn after_change(
 fn taken_over(fade: Fade, to: Level, now: Ticks, time: Split, rate: FrameRate) -> Fade {
   claim result == after_change(fade, to, now, time, rate)
 
-  fade.redirected(now, to, ticks(time.going(Way.of(fade.level_at(now), to)), rate))
+  from = fade.level_at(now)
+  Fade { from, to, start: now, duration: ticks(time.going(Way.of(from, to)), rate) }
 }
 
 // Returns which way each of the look's channels has to go from here, in the look's order.
