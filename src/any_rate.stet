@@ -1,7 +1,7 @@
 // Proves that the levels at a moment are the same at every frame rate.
 import ./fade { Fade, Ticks }
 import ./level { Level }
-import ./rules { Control, are_outputs, fade_after, highest, started }
+import ./rules { Control, are_outputs, fade_after, highest, started, track_after }
 import ./schedule { Change }
 import ./show { Show }
 import ./timing { FrameRate }
@@ -87,6 +87,10 @@ proof fn fades_agree(show: Show, changes: [Change], control: Control, a: FrameRa
     fade_after(show, changes, control, b),
     a,
     b,
+  )
+  claim identical(
+    track_after(show, changes, control, a).ways,
+    track_after(show, changes, control, b).ways,
   )
 
   if changes.last() is some(last) {

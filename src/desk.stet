@@ -36,8 +36,19 @@ fn taken_over(fade: Fade, to: Level, now: Ticks, time: Split, rate: FrameRate) -
   Fade { from, to, start: now, duration: ticks(time.going(Way.of(from, to)), rate) }
 }
 
+// A channel's entry in a list that has a way for each of the look's channels.
+pub spec fn way_in(ways: [Way], look: Look, channel: Size) -> Way? {
+  ways.get(try look.position(channel))
+}
+
 // Returns which way each of the look's channels has to go from here, in the look's order.
 pub fn Desk.ways(self, look: Look, now: Ticks) -> List<Way> {
+  claim every channel in 0..@fades.size {
+    if look.get(channel) is some(to) {
+      way_in(result, look, channel) == Way.of(@fades[channel].level_at(now), to)
+    }
+  }
+
   look.map((channel, target) => Way.of(@fades[channel].level_at(now), target))
 }
 

@@ -2,7 +2,9 @@
 // is about the line whose turn in the schedule is `turn`, and every line has a turn.
 import ./fade { Fade, Ticks }
 import ./level { Level }
-import ./rules { Control, fade_after, fade_time, started, target }
+import ./rules {
+  Control, FiredPart, fade_after, fade_time, started, target, track_after, unmentioned,
+}
 import ./schedule { Change, Step, goes_before, in_order, is_schedule }
 import ./show { Event, Show }
 import ./timing { FrameRate }
@@ -77,38 +79,35 @@ pub proof fn never_jumps(
   taken_over_smoothly(show, changes, earlier, made, control, now, rate)
 }
 
-// A line may as well not be there while it's in its delay, and for whatever it doesn't mention.
+spec fn without_event(changes: [Change], position: Size) -> [Change] {
+  changes.filter(change => change.position != position)
+}
+
+// A line may as well not be there for whatever it hasn't taken over: the channels that are still in
+// their delay, and all that it doesn't mention.
 pub proof fn leaves_alone(
   show: Show,
   changes: [Change],
-  turn: Size,
+  position: Size,
   control: Control,
   now: Ticks,
   rate: FrameRate,
 ) {
-  require in_order(changes), turn < changes.size
-  require now < changes[turn].start * rate or target(show, changes, turn, control, rate) is none
+  require in_order(changes)
+  require every turn, change in changes {
+    if change.position == position {
+      now < change.start * rate or target(show, changes, turn, control, rate) is none
+    }
+  }
+
   claim rules.level(show, changes, control, now, rate)
-    == rules.level(show, changes.without(turn), control, now, rate)
+    == rules.level(show, without_event(changes, position), control, now, rate)
 
-  made = started(changes, now, rate)
-  if turn < made { dropped(show, changes[..made], turn, control, rate) }
-}
-
-proof fn unmentioned(
-  show: Show,
-  changes: [Change],
-  low: Size,
-  high: Size,
-  control: Control,
-  rate: FrameRate,
-) {
-  require low <= high <= changes.size
-  require every i in low..high { target(show, changes, i, control, rate) is none }
-  claim fade_after(show, changes[..high], control, rate)
-    == fade_after(show, changes[..low], control, rate)
-
-  if low < high { unmentioned(show, changes, low, high - 1, control, rate) }
+  if changes.last() is some(last) and now < last.start * rate {
+    leaves_alone(show, changes[..changes.size - 1], position, control, now, rate)
+  } else {
+    dropped(show, changes, position, control, rate)
+  }
 }
 
 proof fn taken_over_smoothly(
@@ -136,11 +135,19 @@ proof fn taken_over_smoothly(
   }
 }
 
-proof fn dropped(show: Show, changes: [Change], turn: Size, control: Control, rate: FrameRate) {
-  require turn < changes.size, target(show, changes, turn, control, rate) is none
-  claim fade_after(show, changes, control, rate)
-    == fade_after(show, changes.without(turn), control, rate)
+proof fn dropped(show: Show, changes: [Change], position: Size, control: Control, rate: FrameRate) {
+  require every turn, change in changes {
+    if change.position == position { target(show, changes, turn, control, rate) is none }
+  }
 
-  last = changes.size - 1
-  if turn < last { dropped(show, changes[..last], turn, control, rate) }
+  spec whole = track_after(show, changes, control, rate)
+  spec rest = track_after(show, without_event(changes, position), control, rate)
+  claim whole.fade == rest.fade
+  claim every fired: FiredPart {
+    fired.position == position or whole.ways.get(fired) == rest.ways.get(fired)
+  }
+
+  if changes.size > 0 {
+    dropped(show, changes[..changes.size - 1], position, control, rate)
+  }
 }

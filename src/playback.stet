@@ -1,9 +1,9 @@
 // Plays a timeline on a desk, from one change to the next.
-import ./desk { Desk }
+import ./desk { Desk, way_in }
 import ./fade { Ticks }
 import ./level { Level }
-import ./rules { FiredPart, fade_after }
-import ./schedule { Change, in_order }
+import ./rules { FiredPart, fade_after, track_after }
+import ./schedule { Change, in_order, part_of }
 import ./show { Event, Look, Show }
 import ./split { Way }
 import ./timing { FrameRate, ticks }
@@ -25,6 +25,14 @@ pub type Playback {
   claim every submaster in 0..@desk.sliders.size {
     @desk.sliders[submaster] == fade_after(@show, @changes[..@made], :slider(submaster), @rate)
   }
+  claim every fired, ways in @waiting {
+    every channel in 0..@desk.fades.size {
+      if part_of(@show, fired.cue, fired.part) is some(part) and part.look.has(channel) {
+        way_in(ways, part.look, channel)
+          == track_after(@show, @changes[..@made], :channel(channel), @rate).ways.get(fired)
+      }
+    }
+  }
 
 pub fn Playback.new(take show: Show, timeline: [Event], rate: FrameRate) -> Playback {
   claim identical(result.show, old show) and result.rate == rate and result.made == 0
@@ -36,6 +44,10 @@ pub fn Playback.new(take show: Show, timeline: [Event], rate: FrameRate) -> Play
 
 // Returns the levels of the channels that were going this way.
 fn going(way: Way, look: Look, ways: [Way]) -> Look {
+  claim every channel: Size {
+    result.get(channel) == if way_in(ways, look, channel) == way { look.get(channel) } else { none }
+  }
+
   look.filter((channel, _) => look.position(channel) is some(at) and ways[at] == way)
 }
 
@@ -109,6 +121,16 @@ pub fn Playback.end(take self) -> Ticks {
 
   // Half of a split delay only counts if it takes a channel, and then the desk can't rest sooner.
   last = @changes.last_where(change => change.step is not :take_some(_, _, _))
+  prove every turn in 0..@changes.size {
+    every channel in 0..@desk.fades.size {
+      if rules.target(@show, @changes, turn, :channel(channel), @rate) is not none {
+        @changes[turn].start * @rate <= @desk.fades[channel].start
+      }
+    }
+  } by {
+    rules.last_fade_is_latest(@show, @changes, turn, :channel(channel), @rate)
+  }
+
   max(ticks(last?.start else 0, @rate), @desk.rests_at())
 }
 

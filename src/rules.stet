@@ -4,7 +4,7 @@
 import ./desk { after_change }
 import ./fade { Fade, Ticks }
 import ./level { Level, scale }
-import ./schedule { Change, Step, part_of }
+import ./schedule { Change, Step, in_order, part_of }
 import ./show { Show }
 import ./split { Split, Way }
 import ./timing { FrameRate }
@@ -185,6 +185,40 @@ pub spec fn is_over(show: Show, changes: [Change], now: Int, rate: FrameRate) ->
   all_started and channels_landed and sliders_landed
 }
 
+// A control's last fade starts no sooner than any change that took it over.
+pub proof fn last_fade_is_latest(
+  show: Show,
+  changes: [Change],
+  turn: Size,
+  control: Control,
+  rate: FrameRate,
+) {
+  require in_order(changes)
+  claim if target(show, changes, turn, control, rate) is not none {
+    changes[turn].start * rate <= fade_after(show, changes, control, rate).start
+  }
+
+  if turn < changes.size - 1 {
+    last_fade_is_latest(show, changes[..changes.size - 1], turn, control, rate)
+  }
+}
+
+pub proof fn unmentioned(
+  show: Show,
+  changes: [Change],
+  low: Size,
+  high: Size,
+  control: Control,
+  rate: FrameRate,
+) {
+  require low <= high <= changes.size
+  require every i in low..high { target(show, changes, i, control, rate) is none }
+  claim fade_after(show, changes[..high], control, rate)
+    == fade_after(show, changes[..low], control, rate)
+
+  if low < high { unmentioned(show, changes, low, high - 1, control, rate) }
+}
+
 // Nothing is missed by stopping there, since no light ever changes again.
 pub proof fn stays_over(
   show: Show,
@@ -200,9 +234,27 @@ pub proof fn stays_over(
   require are_outputs(at_later, show, changes, later, rate)
   claim at_end == at_later
 
+  prove every submaster in 0..show.submasters.size {
+    stays(show, changes, :slider(submaster), end, later, rate)
+  } by {
+    level_stays(show, changes, :slider(submaster), end, later, rate)
+  }
+
   prove every channel in 0..show.channels.size { at_end[channel] == at_later[channel] } by {
+    level_stays(show, changes, :channel(channel), end, later, rate)
     highest_stays(show, changes, channel, show.submasters.size, end, later, rate)
   }
+}
+
+spec fn stays(
+  show: Show,
+  changes: [Change],
+  control: Control,
+  end: Ticks,
+  later: Ticks,
+  rate: FrameRate,
+) -> Bool {
+  level(show, changes, control, end, rate) == level(show, changes, control, later, rate)
 }
 
 proof fn highest_stays(
@@ -214,15 +266,31 @@ proof fn highest_stays(
   later: Ticks,
   rate: FrameRate,
 ) {
-  require is_over(show, changes, end, rate), end <= later
-  require channel < show.channels.size, n <= show.submasters.size
+  require stays(show, changes, :channel(channel), end, later, rate)
+  require every submaster in 0..n { stays(show, changes, :slider(submaster), end, later, rate) }
   claim highest(show, changes, channel, n, end, rate)
     == highest(show, changes, channel, n, later, rate)
-
-  prove started(changes, end, rate) == changes.size
-    and started(changes, later, rate) == changes.size
 
   if n > 0 {
     highest_stays(show, changes, channel, n - 1, end, later, rate)
   }
+}
+
+proof fn level_stays(
+  show: Show,
+  changes: [Change],
+  control: Control,
+  end: Ticks,
+  later: Ticks,
+  rate: FrameRate,
+) {
+  require has_landed(fade_after(show, changes, control, rate), end), end <= later
+  require every turn, change in changes {
+    change.start * rate <= end or target(show, changes, turn, control, rate) is none
+  }
+
+  claim stays(show, changes, control, end, later, rate)
+
+  unmentioned(show, changes, started(changes, end, rate), changes.size, control, rate)
+  unmentioned(show, changes, started(changes, later, rate), changes.size, control, rate)
 }

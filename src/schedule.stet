@@ -95,16 +95,45 @@ pub spec fn in_order(changes: [Change]) -> Bool {
   }
 }
 
+// Whether `changes` lists, line by line, just the steps that come before this event's step of this
+// rank.
+spec fn is_listed_up_to(
+  changes: [Change],
+  position: Int,
+  rank: Int,
+  show: Show,
+  timeline: [Event],
+) -> Bool {
+  (every change in changes {
+    change.follows(show, timeline) and change.is_before(position, rank)
+  })
+    and (every change: Change {
+      if change.follows(show, timeline) and change.is_before(position, rank) { changes.has(change) }
+    })
+    and every i in 0..changes.size {
+      every j in i + 1..changes.size { is_listed_before(changes[i], changes[j]) }
+    }
+}
+
+spec fn Change.is_before(self, position: Int, rank: Int) -> Bool {
+  if @position != position { @position < position } else { @step.rank() < rank }
+}
+
 fn change_for(event: Event, position: Size, delay: Millis, step: Step) -> Change {
   Change { start: event.at + delay, fired: event.at, position, step }
 }
 
 fn add_steps(edit changes: List<Change>, position: Size, show: Show, timeline: [Event]) {
+  proved require is_listed_up_to(changes, position, 0, show, timeline)
+  claim is_listed_up_to(changes, position + 1, 0, show, timeline)
+
   event = timeline[position]
   match event.action {
     :go(cue) if show.cues[cue].parts.is_empty() =>
       changes.push(change_for(event, position, show.cues[cue].times.delay.up, :empty_cue))
     :go(cue) => for index, part in show.cues[cue].parts {
+      invariant is_listed_up_to(changes, position, 3 * index, show, timeline)
+
       delay = part.times.delay
       if delay.up == delay.down {
         changes.push(change_for(event, position, delay.up, :take_all(cue, index)))
@@ -124,7 +153,11 @@ pub fn of(show: Show, timeline: [Event]) -> List<Change> {
   claim is_schedule(result, show, timeline)
 
   var changes = List<Change>()
-  for position in 0..timeline.size { add_steps(edit changes, position, show, timeline) }
+  for position in 0..timeline.size {
+    invariant is_listed_up_to(changes, position, 0, show, timeline)
+
+    add_steps(edit changes, position, show, timeline)
+  }
 
   // The sort is stable, which keeps the order of the lines.
   changes.sorted_by(change => (change.start, change.fired))
