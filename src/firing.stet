@@ -1,13 +1,80 @@
-// Proves what one line of the timeline does to the lights, whatever else is in the show. Each proof
-// is about the line whose turn in the schedule is `turn`, and every line has a turn.
+// Proves what one line of the timeline does to the lights, whatever else is in the show. A `turn`
+// is a change's place in the schedule.
 import ./fade { Fade, Ticks }
 import ./level { Level }
 import ./rules {
   Control, FiredPart, fade_after, fade_time, started, target, track_after, unmentioned,
 }
-import ./schedule { Change, Step, goes_before, in_order, is_schedule }
+import ./schedule { Change, Step, goes_before, in_order, is_schedule, part_of }
 import ./show { Event, Show }
+import ./split { Way }
 import ./timing { FrameRate }
+
+// A firing takes each of its channels over exactly once, after the delay that's chosen from the
+// level that it would have taken over with no delay. Only the `earlier` changes have a say in that.
+pub proof fn waits_its_own_delay(
+  show: Show,
+  timeline: [Event],
+  changes: [Change],
+  fired: FiredPart,
+  channel: Size,
+  to: Level,
+  earlier: Size,
+  rate: FrameRate,
+) {
+  require is_schedule(changes, show, timeline), earlier <= changes.size
+  require timeline.get(fired.position)?.action == :go(fired.cue)
+  require part_of(show, fired.cue, fired.part)?.look.get(channel) == to
+  require every other, part in show.cues[fired.cue].parts {
+    other == fired.part or not part.look.has(channel)
+  }
+
+  spec at = timeline[fired.position].at
+  spec undelayed = Change {
+    start: at,
+    fired: at,
+    position: fired.position,
+    step: :take_all(fired.cue, fired.part),
+  }
+
+  require every i, change in changes { (i < earlier) == goes_before(change, undelayed) }
+
+  spec times = show.cues[fired.cue].parts[fired.part].times
+  spec is_down = to < rules.level(show, changes[..earlier], :channel(channel), at * rate, rate)
+  spec way = if is_down { Way.down } else { Way.up }
+  spec takeover = Change {
+    ..undelayed,
+    start: at + if is_down { times.delay.down } else { times.delay.up },
+    step: if times.delay.up == times.delay.down {
+      undelayed.step
+    } else {
+      :take_some(fired.cue, fired.part, way)
+    },
+  }
+
+  claim changes.has(takeover) and fade_time(show, takeover.step) == times.fade
+  claim every turn, change in changes {
+    if change.position == fired.position {
+      target(show, changes, turn, :channel(channel), rate)
+        == if change == takeover { some(to) } else { none }
+    }
+  }
+
+  prove takeover.follows(show, timeline)
+  if times.delay.up != times.delay.down {
+    choice = Change { ..undelayed, step: :choose_delays(fired.cue, fired.part) }
+    prove choice.follows(show, timeline)
+    prove changes.has(choice)
+    prove earlier < changes.size and changes[earlier] == choice
+    prove started(changes[..earlier], at * rate, rate) == earlier
+    prove track_after(show, changes[..earlier + 1], :channel(channel), rate).ways.get(fired) == way
+    prove every turn in earlier + 1..changes.size {
+      track_after(show, changes[..turn], :channel(channel), rate).ways.get(fired) == way
+    } by {
+      choice_stands(show, changes, earlier + 1, turn, fired, :channel(channel), rate)
+    }
+  }
+}
 
 // From the end of its delay until another line takes over, a firing fades from the level that the
 // earlier lines had reached, and lands exactly when its fade time is up.
@@ -39,6 +106,15 @@ pub proof fn lands_on_time(
   claim level == Fade { from, to, start, duration }.level_at(now)
   claim if now >= start + duration { level == to }
   claim if now < start + duration and from != to { level != to }
+
+  // It's never raised in the down time, or lowered in the up time.
+  claim if level > from {
+    level == Fade { from, to, start, duration: time.up * rate }.level_at(now)
+  }
+
+  claim if level < from {
+    level == Fade { from, to, start, duration: time.down * rate }.level_at(now)
+  }
 
   made = started(changes, now, rate)
   prove in_order(changes)
@@ -107,6 +183,29 @@ pub proof fn leaves_alone(
     leaves_alone(show, changes[..changes.size - 1], position, control, now, rate)
   } else {
     dropped(show, changes, position, control, rate)
+  }
+}
+
+proof fn choice_stands(
+  show: Show,
+  changes: [Change],
+  low: Size,
+  high: Size,
+  fired: FiredPart,
+  control: Control,
+  rate: FrameRate,
+) {
+  require low <= high <= changes.size
+  require every i in low..high {
+    changes[i].position != fired.position
+      or changes[i].step != :choose_delays(fired.cue, fired.part)
+  }
+
+  claim track_after(show, changes[..high], control, rate).ways.get(fired)
+    == track_after(show, changes[..low], control, rate).ways.get(fired)
+
+  if low < high {
+    choice_stands(show, changes, low, high - 1, fired, control, rate)
   }
 }
 
