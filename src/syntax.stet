@@ -79,8 +79,19 @@ pub fn parse_seconds(word: Str) -> Millis? {
   Millis.of(try thousandths(word))
 }
 
+spec fn is_split(read: Split?, up: Millis?, down: Millis?) -> Bool {
+  time = read else return up is none or down is none
+  time.up == up and time.down == down
+}
+
 // Reads UP/DOWN, or a single time that serves both ways.
 fn parse_split(word: Str) -> Split? {
+  claim if word.find('/') is some(slash) {
+    is_split(result, parse_seconds(word[..slash]), parse_seconds(word[slash + 1..]))
+  } else {
+    is_split(result, parse_seconds(word), parse_seconds(word))
+  }
+
   (up, down) = word.cut('/')
   Split { up: try parse_seconds(up), down: try parse_seconds(down else up) }
 }
