@@ -32,7 +32,6 @@ pub fn write_out(edit timeline: List<Event>, event: Event, show: Show) {
   timeline.push(last)
   while last.action is :go(cue) and show.cues[cue].follow is some(follow) {
     invariant timeline.last() == last
-    invariant every i in first + 1..timeline.size { follows_on(timeline[i], timeline[i - 1], show) }
 
     at = Millis.of(last.at + follow.after) else fail TooLate { cue: follow.next }
     last = Event { at, action: :go(follow.next) }

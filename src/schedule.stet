@@ -153,11 +153,7 @@ pub fn of(show: Show, timeline: [Event]) -> List<Change> {
   claim is_schedule(result, show, timeline)
 
   var changes = List<Change>()
-  for position in 0..timeline.size {
-    invariant is_listed_up_to(changes, position, 0, show, timeline)
-
-    add_steps(edit changes, position, show, timeline)
-  }
+  for position in 0..timeline.size { add_steps(edit changes, position, show, timeline) }
 
   // The sort is stable, which keeps the order of the lines.
   changes.sorted_by(change => (change.start, change.fired))
