@@ -25,7 +25,7 @@ frame,seconds,1,2,3,lamp
 |-|-|
 | `--fps N` | Frames a second, from 1 to 1000. The default is 44. Frame 0 is at time 0. |
 | `--from SECONDS` | Start with the first frame at or after this time. The default is 0. |
-| `--to SECONDS` | End with the first frame at or after this time. By default, that's when the last cue has started and everything has landed. |
+| `--to SECONDS` | End with the first frame at or after this time. By default, that's when every cue has been fired, every channel's delay has ended and everything has landed. |
 
 It exits with 1 for a mistake in a file, which it reports with the line's number, with 2 for a wrong
 option or a file that can't be read as UTF-8, and with 3 if the output couldn't be written.
@@ -52,9 +52,11 @@ curve lamp                   # this one is slow to come up
 - `channels NAME...` declares channels, before they're used, in the order of the output's columns.
   There can be several such lines. A name is made of ASCII letters, digits, `_` and `.`. It can't be
   `frame` or `seconds`, which name the first two columns.
-- `cue NAME [delay SECONDS] [fade SECONDS]` begins a cue. Both times are 0 if they're left out.
+- `cue NAME [delay SECONDS] [fade SECONDS] [follow SECONDS NEXT]` begins a cue. Those three go in any
+  order, and the delay and the fade are 0 if they're left out.
 - `sub NAME` begins a submaster.
-- `CHANNEL... @ LEVEL` gives levels to the cue or submaster above it.
+- `CHANNEL... @ LEVEL` gives levels to the cue or submaster above it. Under a cue, it may end with
+  `delay SECONDS`, `fade SECONDS` or both, in either order.
 - `curve CHANNEL...` begins a dimmer curve. With no channels, it's for all those that have none of
   their own. Its rows are `REQUESTED -> OUTPUT`, and the requested levels rise from 0 to 100%.
 
@@ -75,6 +77,38 @@ begins with a `#` that stands alone, with white space before it, and white space
 it. A comment may have more `#`s, but any other is a mistake, as in `LX#1`, `LX #1` or `fade 3 ## slow`.
 That can't catch everything: **`cue LX # 1 fade 3` is a cue `LX` and a comment,** so it has no fade.
 
+## Timing a cue
+```
+channels sun moon lamp
+
+cue day follow 1 night
+  sun @ 60000
+
+cue night delay 0/1 fade 2/4 follow 4 sleep
+  sun  @ 0                   # down: waits 1, and takes 4
+  moon @ 40000               # up: starts at once, and takes 2
+  lamp @ 100% fade 0         # snaps
+
+cue sleep
+  lamp @ 0
+```
+
+**Split times.** In the cue file, a delay or a fade may be `UP/DOWN`: two times in one word. A single
+time serves both ways. A channel is going down if its target is below its level, and otherwise up, even
+if they're equal. That's the cues' own whole level, before submasters and curves. It's judged twice:
+- The delay is chosen as the cue is fired, from the level that it would take over if it had no delay.
+  Later events don't change that choice.
+- The fade time is chosen as that delay ends, from the level that it really takes over.
+
+**A channel's own times.** A `delay` or a `fade` after a level replaces both halves of the cue's, for
+that line's channels. What's left out comes from the cue. A time that no channel uses doesn't lengthen
+the sheet, but a cue with no channels lasts through its delay: the up one, if it's split.
+
+**Follow-ons.** With `follow SECONDS NEXT`, each firing fires the cue NEXT that long after the firing,
+even if the first cue is still waiting or has been taken over. It's the same as a `go` line directly
+beneath the one that caused it. NEXT may be declared above or below, and may have a follow-on of its
+own. It's a mistake for follow-ons to loop, even if they're never fired, or to fire after 10^12 seconds.
+
 ## The timeline
 ```
 0    go sunrise
@@ -87,7 +121,7 @@ Each line begins with its time in seconds, and the lines can be in any order. `g
 moves a submaster's slider, at once or with `fade SECONDS`. Channels and sliders begin at 0.
 
 ## How a level is worked out
-1. **Cues.** When a cue's delay ends, each channel that it mentions sets off in a straight line from
+1. **Cues.** When its own delay ends, each channel that a cue mentions sets off in a straight line from
    the level that its old fade has reached. That happens at the exact time, even between frames. A
    fade is rounded toward its starting level, so it's never on target early. Sliders fade the same way.
    A takeover starts from a whole level, so each one can lose a fraction of a level. That adds up when
@@ -106,13 +140,19 @@ the text of each row. src/rules.stet says what every level should be at any mome
 proved to have those levels for its frame's exact time.
 
 Proved, for all inputs:
-- **Firings.** Every line of the timeline takes effect once. A cue starts at its firing time plus its
-  delay, and lasts its fade time. Lines that start together go in the order they were fired, and then
-  in the order of the file.
-- **No jump.** A cue takes each of its channels from the level that the old fade has reached as the
-  delay ends, so the cues' level doesn't jump unless a fade time is 0.
-- **Nothing else is disturbed.** While a cue is in its delay, and on the channels and sliders that it
-  doesn't mention, the levels are what they'd be without it. Moving a slider never changes the cues' level.
+- **Firings.** Every line of the timeline takes effect once. A cue takes each of its channels over once,
+  at its firing time plus that channel's delay, which is chosen as above. That relies on the reader's
+  giving a channel one level in a cue, which is only tested. Lines that start together go in the order
+  they were fired, and then in the order of the file.
+- **Up and down.** A fade that raises a channel takes its up time, and one that lowers it its down time.
+- **Follow-ons.** Writing out a firing gives that firing and then exactly its chain of follow-ons, as
+  ordinary firings at the right times, and is refused just when one would be after 10^12 seconds.
+  Doing that for each line of the timeline is only tested, as is finding NEXTs and loops.
+- **No jump.** A cue takes each of its channels from the level that the old fade has reached as that
+  channel's delay ends, so the cues' level doesn't jump unless the fade time that it gets is 0.
+- **Nothing else is disturbed.** On the channels that are still in a cue's delay, and on the channels and
+  sliders that it doesn't mention, the levels are what they'd be without that one firing. Moving a slider
+  never changes the cues' level.
 - **Landing.** Unless another line takes it over, a fade is exactly on target once its time is up, and
   not before, if it had any way to go. It stays within one level of the straight line, and never
   overshoots or turns back. That goes for sliders too. It's about the fade itself: once a submaster
@@ -123,10 +163,11 @@ Proved, for all inputs:
   between rows.
 - **Frame rates.** A moment has the same levels at every frame rate, whichever other frames are printed.
 - **Frames.** There's a row for each frame, in order, from the first at or after `--from` to the first at
-  or after `--to`. With no `--to`, the last row is the first on which every line has started and
-  everything has landed, and no light would change after it. A row's text spells its frame, time and levels.
-- **Numbers.** A word is accepted as a time or a level exactly when it's well formed and in range, and
-  then has the value that's written, with a percentage rounded to the nearest level.
+  or after `--to`. With no `--to`, the last row is the first on which every cue has been fired, every
+  delay that's used has ended and everything has landed, and no light would change after it. A row's
+  text spells its frame, time and levels.
+- **Numbers.** A word is accepted as a time, a split time or a level exactly when it's well formed and in
+  range, and then has the value that's written, with a percentage rounded to the nearest level.
 - **Ranges of numbers.** Given two declared ends that are only digits, the reader finds exactly the
   channels declared so far whose names are only digits, with values from the first to the last, however
   long the names and in whatever order they came. Splitting the range at its `-`, refusing one that runs
@@ -140,7 +181,8 @@ Only tested:
   cue, channel or curve, and finding each mistake and its line. The readers are compared with separate
   plain ones on a pair of files that's damaged by single slips at every character, word and line, and
   by generated mixes of those. Ranges are also tried among channels that are declared in generated
-  orders, and the rule for `#` on every short line from a small alphabet.
+  orders, the rule for `#` on every short line from a small alphabet, and loops on every way to link
+  five cues.
 - Reading the options, the CSV's header, getting the rows to standard output, the messages and the exit
   codes.
 - That a run finishes. The proofs don't rule out a panic: array indexes, integer overflow and the rule
@@ -149,4 +191,6 @@ Only tested:
 The tests also compare the output with a slow, separate model: whole sheets of short generated shows,
 and parts of shows that last up to thousands of years, at any frame rate. A script plays a three-hour
 show of 512 channels, which takes about 10 seconds and 50 MB. Memory grows with the number of levels
-that the cues store: 1,000 cues that each set 16,384 channels take about 1.4 GB.
+that the cues store: 1,000 cues that each set 16,384 channels take about 1.4 GB. It also grows with
+the firings, follow-ons included, and with the number of different times in each cue that's fired, even
+past `--to`: 10,000 firings of a cue whose 512 channels each have their own split delay take 1.6 GB.

@@ -28,9 +28,19 @@ const dawn_cues: [u8] = embed "../examples/dawn.cues"
 const dawn_timeline: [u8] = embed "../examples/dawn.timeline"
 const dawn_sheet: [u8] = embed "../examples/dawn.csv"
 
-test "the example in README.md, which has every part of both formats" with scenarios {
+test "the first example in README.md, which has every kind of line" with scenarios {
   with_files(dawn_cues.utf8_lossy(), dawn_timeline.utf8_lossy(), () => {
     expect run_command("cues timeline --fps 2") == CommandResult { stdout: dawn_sheet.utf8_lossy() }
+  })
+}
+
+const dusk_cues: [u8] = embed "../examples/dusk.cues"
+const dusk_timeline: [u8] = embed "../examples/dusk.timeline"
+const dusk_sheet: [u8] = embed "../examples/dusk.csv"
+
+test "README.md's example of split times, a channel's own time and follow-ons" with scenarios {
+  with_files(dusk_cues.utf8_lossy(), dusk_timeline.utf8_lossy(), () => {
+    expect run_command("cues timeline --fps 1") == CommandResult { stdout: dusk_sheet.utf8_lossy() }
   })
 }
 
