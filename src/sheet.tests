@@ -1,7 +1,6 @@
 // Compares whole sheets with a slow model, which is written from SPEC.md and README.md and shares
 // no code with the program. The model keeps no state: it looks back through the timeline for each
 // level.
-import arrays
 import ./cue_file
 import ./syntax
 import ./timeline_file
@@ -183,7 +182,7 @@ fn Model.sheet(self, first: Int = 0) -> Text {
 }
 
 // The words that end each of three lines.
-type Endings = [Text; 3]
+type Endings = List<Text>
 
 fn level_lines(levels: Levels, endings: Endings = ["", "", ""]) -> Text {
   var text = ""
@@ -206,7 +205,7 @@ fn Model.cue_text(self, endings: Endings = ["", "", ""]) -> Text {
   var text = "channels c0 c1 c2\n"
   for number, cue in @cues {
     text.add("cue q{number}{@clause("delay", cue.delay)}{@clause("fade", cue.fade)}")
-    own_times = arrays.map(cue.own, own => @clause("fade", own.fade) + @clause("delay", own.delay))
+    own_times = cue.own.map(own => @clause("fade", own.fade) + @clause("delay", own.delay))
     text.add("{endings[number]}\n{level_lines(cue.levels, own_times)}")
   }
 
