@@ -123,6 +123,7 @@ fn change_for(event: Event, position: Size, delay: Millis, step: Step) -> Change
   Change { start: event.at + delay, fired: event.at, position, step }
 }
 
+// Adds each step of the event at this position, with the time that the event gives it.
 fn add_steps(edit changes: List<Change>, position: Size, show: Show, timeline: [Event]) {
   proved require is_listed_up_to(changes, position, 0, show, timeline)
   claim is_listed_up_to(changes, position + 1, 0, show, timeline)
