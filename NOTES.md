@@ -1,5 +1,10 @@
 # Notes
 
+## Open question
+- **What should `--channels` do with a channel that its list gives twice,** as in `1-6,3` or `7,7-7`?
+  The ticket asks for each item's columns in turn, which would repeat a name and break rule 10. It
+  doesn't make that a wrong option, either. So the channel has one column, where it first comes.
+
 ## Rules that must always hold
 1. **No jump.** Whichever times a channel gets, its old fade runs on until its own delay ends, and it
    sets off from the level reached then.
@@ -20,6 +25,8 @@
 10. **No two columns of a sheet have the same name.**
 11. **A cue never raises a channel in its down fade time, or lowers one in its up time.**
 12. **Follow-ons give exactly the sheet that writing out their firings by hand would.**
+13. **A chosen channel's column has its name, and exactly the levels that it has in the full sheet.**
+14. **Choosing channels never changes which frames are printed.**
 
 ## Other rules
 - Firing a cue again, even while it's running, starts its whole fade afresh from the current levels.
@@ -51,3 +58,6 @@
 - A show may have a curve for all channels, and curves for single ones. A channel's own curve replaces
   the one for all.
 - A curve's outputs may fall, or begin above 0. The curve applies from frame 0, before any cue.
+- The word after `--channels` is its list, even if it begins with `-`. If the option is given twice, the
+  last list is used, as with the other options.
+- `frame` and `seconds` aren't channels, so it's wrong to list them. Spaces in the list aren't ignored.
