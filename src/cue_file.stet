@@ -1,9 +1,8 @@
 // Reads a cue file. README.md describes the format.
 import graph { Graph }
-import sorted { SortedMap }
 import ./curve { Curve, Row }
 import ./level { Level }
-import ./number_key { NumberKey }
+import ./roster { Roster }
 import ./sheet
 import ./show { Channel, Cue, Follow, Look, Part, Show, Submaster, Times }
 import ./syntax { Line }
@@ -21,10 +20,9 @@ data NamedFollow { line: Int, cue: Size, after: Millis, next: Text }
 type Reader {
   show: Show = Show {},
   section: Section = :no_heading,
-  channel_positions: Map<Text, Size> = Map(),
-  numbered_channels: SortedMap<NumberKey, List<Size>> = SortedMap.new(),  // 7 and 07 share a key.
-  last_set_under: List<Section> = [],                                     // By channel.
-  part_positions: Map<Times, Size> = Map(),                               // In the latest cue.
+  roster: Roster = Roster.new(),
+  last_set_under: List<Section> = [],        // By channel.
+  part_positions: Map<Times, Size> = Map(),  // In the latest cue.
   cue_positions: Map<Text, Size> = Map(),
   follows: List<NamedFollow> = [],
   submaster_names: Set<Text> = Set(),
@@ -33,26 +31,8 @@ type Reader {
   default_table: Size? = none,
 }
   // Each channel has a name of its own, which isn't a fixed column's.
-  claim every position, channel in @show.channels {
-    @channel_positions.get(channel.name) == position and not sheet.fixed_columns.has(channel.name)
-  }
-
-  claim @has_numbers_filed()
-
-// Every numbered channel is filed under its own key, and nothing else is filed.
-spec fn Reader.has_numbers_filed(self) -> Bool {
-  @numbered_channels.is_valid()
-    and (every position, channel in @show.channels {
-      if number_key.of(channel.name) is some(key) {
-        @numbered_channels.get(key) is some(positions) and positions.has(position)
-      }
-    })
-    and every entry in @numbered_channels.entries() {
-      every position in entry.value {
-        position < @show.channels.size and number_key.of(@show.channels[position].name) == entry.key
-      }
-    }
-}
+  claim @roster.names.keys() == @show.channels.map(channel => channel.name)
+  claim every channel in @show.channels { not sheet.fixed_columns.has(channel.name) }
 
 pub fn parse(file: Str) -> Show {
   // No two columns of the show's sheet have the same name.
@@ -102,8 +82,6 @@ fn is_channel_name(name: Str) -> Bool {
 
 fn Reader.add_channels(edit self, line: Line, names: [Str]) {
   for name in names {
-    invariant @has_numbers_filed()
-
     if not is_channel_name(name) {
       fail line.mistake("'{name}' can't name a channel: use A to Z, a to z, digits, '_' and '.'")
     }
@@ -112,13 +90,8 @@ fn Reader.add_channels(edit self, line: Line, names: [Str]) {
       fail line.mistake("'{name}' can't name a channel: the sheet already has that column")
     }
 
-    if @channel_positions.has(name) { fail line.mistake("there's already a channel '{name}'") }
-    position = @show.channels.size
-    @channel_positions[name] = position
-    if number_key.of(name) is some(key) {
-      _ = @numbered_channels.put(key, (@numbered_channels.get(key) else []) + [position])
-    }
-
+    if @roster.names.has(name) { fail line.mistake("there's already a channel '{name}'") }
+    @roster.add(name)
     @show.channels.push(Channel { name })
     @last_set_under.push(:no_heading)
   }
@@ -177,57 +150,18 @@ fn Reader.add_submaster(edit self, line: Line, name: Str) {
   @submaster_names.add(name)
 }
 
-fn Reader.channel(self, line: Line, name: Str) -> Size {
-  @channel_positions.get(name) else fail line.mistake("no channel '{name}' is declared above")
-}
-
-// A range between two numbers goes by value, and any other by the order of the declarations. It's
-// empty only if it runs backward.
-fn Reader.range(self, line: Line, first_name: Str, last_name: Str) -> List<Size> {
-  claim succeeds == (@channel_positions.has(first_name) and @channel_positions.has(last_name))
-  claim if succeeds
-      and number_key.of(first_name) is some(low)
-      and number_key.of(last_name) is some(high) {
-    every position, channel in @show.channels {
-      result.has(position) == (number_key.of(channel.name) is some(key) and low <= key <= high)
-    }
-  }
-
-  (first, last) = (@channel(line, first_name), @channel(line, last_name))
-  var channels = List<Size>()
-  if number_key.of(first_name) is some(low) and number_key.of(last_name) is some(high) {
-    between = @numbered_channels.iter().at_least(low).at_most(high)
-    spec all = between.entries()
-    for at, entry in between {
-      invariant _rest.is_valid() and at <= all.size and _rest.remaining() == all[at..]
-      invariant every position in channels {
-        any i in 0..at { all[i].value.has(position) }
-      }
-
-      invariant every i in 0..at {
-        every position in all[i].value { channels.has(position) }
-      }
-
-      channels.extend(entry.value)
-    }
-  } else {
-    for channel in first..=last { channels.push(channel) }
-  }
-
-  channels
-}
-
 // Returns the channels that the words name.
 fn Reader.select(self, line: Line, words: [Str]) -> List<Size> {
   var selected = List<Size>()
   for word in words {
-    if word.cut('-') is (first_name, some(last_name)) {
-      channels = @range(line, first_name, last_name)
-      if channels.is_empty() { fail line.mistake("the range '{word}' runs backward") }
-      selected.append(channels)
-    } else {
-      selected.push(@channel(line, word))
+    channels = @roster.select(word) catch fault {
+      fail line.mistake(match fault {
+        :undeclared(name) => "no channel '{name}' is declared above"
+        :backward => "the range '{word}' runs backward"
+      })
     }
+
+    selected.append(channels)
   }
 
   selected
