@@ -35,8 +35,10 @@ type Reader {
   claim every channel in @show.channels { not sheet.fixed_columns.has(channel.name) }
 
 pub fn parse(file: Str) -> Show {
-  // No two columns of the show's sheet have the same name.
-  claim if succeeds { sheet.column_names(result).all_distinct(name => name) }
+  // No two columns of the show's full sheet have the same name.
+  claim if succeeds {
+    sheet.column_names(result, sheet.all_channels(result)).all_distinct(name => name)
+  }
 
   var reader = Reader {}
   for line in syntax.lines(file) { reader.read(line) }

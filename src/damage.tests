@@ -134,6 +134,7 @@ fn check(cues: Str, timeline: Str) -> Bool {
     parsed,
     events,
     sheet.Frames { rate: 1000, from: max_millis, to: max_millis },
+    sheet.all_channels(parsed),
     _ => lines += 1,
   )
   expect lines == 2

@@ -56,7 +56,7 @@ fn run(options: Options) {
   claim if succeeds { sheet.write.calls.size == 1 }
 
   // The sheet is of what the files say, and has the frames that were asked for.
-  claim before sheet.write(shown, played, asked, _) {
+  claim before sheet.write(shown, played, asked, _, _) {
     (any cue_file.parse(_) returned parsed { identical(parsed, shown) })
       and (any timeline_file.parse(_, _) returned parsed { parsed == played })
       and asked.rate == options.fps
@@ -77,7 +77,9 @@ fn run(options: Options) {
     to: options.to?.millis,
   }
 
-  io.with_stdout(add => sheet.write(show, timeline, frames, add)) catch e {
+  io.with_stdout(
+    add => sheet.write(show, timeline, frames, sheet.all_channels(show), add)
+  ) catch e {
     fail Failure.write_failed("the output is incomplete: {e.text()}")
   }
 }

@@ -1,4 +1,4 @@
-// Writes a show's levels as CSV, with a row for each frame and a column for each channel.
+// Writes a show's levels as CSV, with a row for each frame and a column for each chosen channel.
 import ./level { Level }
 import ./playback { Playback }
 import ./rules
@@ -39,14 +39,27 @@ fn Frames.ends(self, show: Show, timeline: [Event]) -> (Size, Size) {
 // The columns that come before the channels'.
 pub const fixed_columns: List<Text> = ["frame", "seconds"]
 
-pub fn column_names(show: Show) -> List<Text> {
-  fixed_columns + show.channels.map(channel => channel.name)
+// The columns of the full sheet.
+pub fn all_channels(show: Show) -> List<Size> {
+  claim result.size == show.channels.size and every i, channel in result { channel == i }
+
+  List.filled_by(show.channels.size, channel => channel)
+}
+
+pub fn column_names(show: Show, channels: [Size]) -> List<Text> {
+  fixed_columns + channels.map(channel => show.channels[channel].name)
 }
 
 // Passes `add` a row at a time, so a long show takes no more memory than a short one.
-pub fn write<E>(show: Show, timeline: [Event], frames: Frames, add: fn([u8]) fails E) {
-  // There's a row for each frame from the first to the last, in order.
-  claim before row(frame, rate, _) {
+pub fn write<E>(
+  show: Show,
+  timeline: [Event],
+  frames: Frames,
+  channels: [Size],
+  add: fn([u8]) fails E,
+) {
+  // There's a row for each frame from the first to the last, in order, whatever the channels.
+  claim before row(frame, rate, _, _) {
     rate == frames.rate and frame == frames.ends(show, timeline).0 + row.calls.size
   }
 
@@ -55,16 +68,20 @@ pub fn write<E>(show: Show, timeline: [Event], frames: Frames, add: fn([u8]) fai
   }
 
   // Each has the levels that the rules give for its exact time.
-  claim before row(frame, rate, levels) {
+  claim before row(frame, rate, levels, _) {
     rules.are_outputs(levels, show, schedule.of(show, timeline), frame * 1000, rate)
   }
 
+  // The header and the rows have the same channels.
+  claim before column_names(named, columns) { identical(named, show) and columns == channels }
+  claim before row(_, _, _, columns) { columns == channels }
+
   (first, last) = frames.ends(show, timeline)
-  add("{column_names(show).join(",")}\n")
+  add("{column_names(show, channels).join(",")}\n")
 
   var playback = Playback.new(show, timeline, frames.rate)
   for frame in first..last + 1 {
-    add(row(frame, frames.rate, playback.levels_at(frame_ticks(frame))))
+    add(row(frame, frames.rate, playback.levels_at(frame_ticks(frame)), channels))
   }
 }
 
@@ -78,24 +95,32 @@ spec fn label(frame: Size, rate: FrameRate) -> [u8] {
     + zero_padded(millis % 1000, 3)
 }
 
-spec fn cells(levels: [Level]) -> [u8] { levels.flat_map(level => [','] + signed_decimal(level)) }
+spec fn cells(levels: [Level], channels: [Size]) -> [u8] {
+  channels.flat_map(channel => if levels.get(channel) is some(level) {
+    [','] + signed_decimal(level)
+  } else {
+    []
+  })
+}
 
-fn row(frame: Size, rate: FrameRate, levels: [Level]) -> List<u8> {
-  claim result == label(frame, rate) + cells(levels) + ['\n']
+// `levels` has every channel of the show.
+fn row(frame: Size, rate: FrameRate, levels: [Level], channels: [Size]) -> List<u8> {
+  claim result == label(frame, rate) + cells(levels, channels) + ['\n']
 
   millis = frame % rate * 1000 / rate
   prove frame * 1000 / rate == frame / rate * 1000 + millis and 0 <= millis < 1000
 
   var bytes = "{frame},{frame / rate}.{millis.zero_pad(3)}".into_bytes()
-  for i, level in levels {
-    invariant bytes == label(frame, rate) + cells(levels[..i])
+  for i, channel in channels {
+    invariant bytes == label(frame, rate) + cells(levels, channels[..i])
 
     bytes.push(',')
-    bytes.extend_number(level, 10)
+    bytes.extend_number(levels[channel], 10)
   }
 
   bytes.push('\n')
   bytes
 }
 
-expect row(89, 44, [0, 65_535]) == "89,2.022,0,65535\n".bytes
+expect row(89, 44, [0, 65_535], [0, 1]) == "89,2.022,0,65535\n".bytes
+expect row(89, 44, [5, 6, 7], [2, 0]) == "89,2.022,7,5\n".bytes

@@ -226,10 +226,11 @@ fn Model.timeline_text(self) -> Text {
   lines.join("\n")
 }
 
-fn sheet_of(cues: Str, timeline: Str, frames: Frames) -> Text {
+fn sheet_of(cues: Str, timeline: Str, frames: Frames, chosen: [Size]? = none) -> Text {
   show = cue_file.parse(cues)
   var bytes = List<u8>()
-  write(show, timeline_file.parse(timeline, show), frames, piece => bytes.extend(piece))
+  channels = chosen else all_channels(show)
+  write(show, timeline_file.parse(timeline, show), frames, channels, piece => bytes.extend(piece))
   bytes.into_text_lossy()
 }
 
@@ -240,6 +241,32 @@ fn real_sheet(model: Model, frames: Frames) -> Text {
 test "the sheet matches the model" (long: Model, rate: Rate) {
   model = long.shortened(rate)
   expect real_sheet(model, Frames { rate: model.fps }) == model.sheet()
+}
+
+type ChannelNumber = Int where 0 <= it < 3
+
+// Keeps `frame`, `seconds` and these channels' columns, as a user would by hand.
+fn cut_columns(sheet: Str, channels: [Size]) -> Text {
+  lines = sheet.lines().map(line => {
+    cells = line.split(',').list()
+    (cells[..2] + channels.map(channel => cells[2 + channel])).join(",") + "\n"
+  })
+
+  lines.join("")
+}
+
+test "chosen channels have their columns of the full sheet, with all of its rows" (
+  long: Model,
+  rate: Rate,
+  drawn: List<ChannelNumber>,
+  from: Time,
+  to: Time?,
+) {
+  model = long.shortened(rate)
+  chosen: List<Size> = Set.of(drawn).map(channel => channel)
+  frames = Frames { rate: model.fps, from: from.millis, to: to?.millis }
+  expect sheet_of(model.cue_text(), model.timeline_text(), frames, chosen)
+    == cut_columns(real_sheet(model, frames), chosen)
 }
 
 test "follow-ons give the sheet that writing out their firings does" (
@@ -271,7 +298,8 @@ test "follow-ons give the sheet that writing out their firings does" (
 test "no name in a printed header can be declared as another channel" {
   cues = "channels 7 07 lamp\n"
   var printed = List<u8>()
-  write(cue_file.parse(cues), [], Frames { rate: 1 }, piece => printed.extend(piece))
+  show = cue_file.parse(cues)
+  write(show, [], Frames { rate: 1 }, all_channels(show), piece => printed.extend(piece))
   text = printed.into_text_lossy()
   for name in text.lines()[0].split(',') {
     expect cue_file.parse("{cues}channels {name}") fails syntax.Mistake { line: 2, .. }
