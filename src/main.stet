@@ -4,6 +4,7 @@
 import cli
 import io
 import system
+import ./channel_list
 import ./cue_file
 import ./sheet
 import ./syntax { Mistake }
@@ -12,15 +13,20 @@ import ./timing { FrameRate, Millis }
 
 // Prints every lighting channel's 16-bit level for every frame of a show, as CSV.
 data Options {
-  cues: cli.File,       // the channels, cues, submasters and curves
-  timeline: cli.File,   // when cues are fired and sliders are moved
-  fps: FrameRate = 44,  // frames a second
-  from: Seconds?,       // start at this time
-  to: Seconds?,         // stop at this time, and not when the last fade lands
+  cues: cli.File,          // the channels, cues, submasters and curves
+  timeline: cli.File,      // when cues are fired and sliders are moved
+  fps: FrameRate = 44,     // frames a second
+  from: Seconds?,          // start at this time
+  to: Seconds?,            // stop at this time, and not when the last fade lands
+  channels: cli.AnyText?,  // print only these channels and ranges, in this order, as in lamp,1-6,12
 } where to is none or (from?.millis else 0) <= (to?.millis else 0), "--from is after --to"
 
 Options is cli.Cli {
-  cues as "CUES", timeline as "TIMELINE", from as "--from SECONDS", to as "--to SECONDS"
+  cues as "CUES",
+  timeline as "TIMELINE",
+  from as "--from SECONDS",
+  to as "--to SECONDS",
+  channels as "--channels LIST"
 }
 
 data Seconds { millis: Millis }
@@ -39,7 +45,7 @@ Seconds is FromText {
 }
 
 // The ways that a run can fail. Each one holds the message for the user.
-type Failure = mistake(Text) | read_failed(Text) | write_failed(Text)
+type Failure = mistake(Text) | wrong_option(Text) | read_failed(Text) | write_failed(Text)
 
 fn read(file: cli.File) -> Text {
   io.read_text(file.path()) catch e { fail Failure.read_failed("{e}") }
@@ -71,15 +77,20 @@ fn run(options: Options) {
     fail mistake_in(options.timeline, e)
   }
 
+  channels = match options.channels {
+    none => sheet.all_channels(show)
+    some(list) => channel_list.parse(list.text(), show) catch e {
+      fail Failure.wrong_option("--channels: {e.message()}")
+    }
+  }
+
   frames = sheet.Frames {
     rate: options.fps,
     from: options.from?.millis else 0,
     to: options.to?.millis,
   }
 
-  io.with_stdout(
-    add => sheet.write(show, timeline, frames, sheet.all_channels(show), add)
-  ) catch e {
+  io.with_stdout(add => sheet.write(show, timeline, frames, channels, add)) catch e {
     fail Failure.write_failed("the output is incomplete: {e.text()}")
   }
 }
@@ -94,7 +105,7 @@ fn main() -> u8 {
   run(options) catch failure {
     return match failure {
       :mistake(message) => report_error(1, message)
-      :read_failed(message) => report_error(2, message)
+      :wrong_option(message) | :read_failed(message) => report_error(2, message)
       :write_failed(message) => report_error(3, message)
     }
   }

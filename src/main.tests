@@ -508,3 +508,119 @@ test "a cue with no channels lasts through its up delay, and any other through t
     expect_rows("--fps 1", ["frame,seconds,a", "0,0.000,0", "1,1.000,0"])
   })
 }
+
+fn expect_wrong_list(list: Str, problem: Str) {
+  expect run_command("cues timeline --channels={list}")
+    == CommandResult { exit_code: 2, stderr: "cuefade: --channels: {problem}\n" }
+}
+
+test "--channels works with the other options, as in README.md" with scenarios {
+  with_files(dawn_cues.utf8_lossy(), dawn_timeline.utf8_lossy(), () => {
+    expect_rows("--fps 2 --from 1.5 --to 3 --channels lamp,2", [
+      "frame,seconds,lamp,2",
+      "3,1.500,0,22500",
+      "4,2.000,65535,16250",
+      "5,2.500,65535,10000",
+      "6,3.000,16384,10000",
+    ])
+    expect run_command("--help").stdout.contains("--channels LIST")
+  })
+}
+
+const scattered_cues = """
+  channels 10 2 house 07 1
+  cue up fade 1
+    10 @ 1000
+    2 @ 200
+    house @ 5
+    07 @ 707
+    1 @ 100
+  channels 7 3
+  cue more fade 1
+    7 @ 700
+    3 @ 300
+  """
+
+test "a listed range of numbers goes by value, and any other by declaration" with scenarios {
+  with_files(scattered_cues, "0 go up\n0 go more\n", () => {
+    expect_rows("--fps 1 --channels 2-10,house", [
+      "frame,seconds,2,3,07,7,10,house",
+      "0,0.000,0,0,0,0,0,0",
+      "1,1.000,200,300,707,700,1000,5",
+    ])
+    expect_rows("--channels 3,house-7,10 --fps 1", [
+      "frame,seconds,3,house,07,1,7,10",
+      "0,0.000,0,0,0,0,0,0",
+      "1,1.000,300,5,707,100,700,1000",
+    ])
+  })
+}
+
+test "a channel that's listed twice has one column, where it first comes" with scenarios {
+  with_files(scattered_cues, "0 go up\n0 go more\n", () => {
+    expect_rows("--from 1 --channels 2,2", ["frame,seconds,2", "44,1.000,200"])
+    expect_rows("--from 1 --channels 7,2-10,3", [
+      "frame,seconds,7,2,3,07,10", "44,1.000,700,200,300,707,1000",
+    ])
+  })
+}
+
+test "the sheet ends with the whole show, though the chosen channels rest sooner" with scenarios {
+  cues = """
+    channels sun lamp
+    cue day fade 1 follow 2 night
+      sun lamp @ 40000
+    cue night delay 0/1 fade 9/2
+      sun @ 0
+    """
+  with_files(cues, "0 go day\n", () => {
+    expect_rows("--fps 1 --channels lamp", [
+      "frame,seconds,lamp",
+      "0,0.000,0",
+      "1,1.000,40000",
+      "2,2.000,40000",
+      "3,3.000,40000",
+      "4,4.000,40000",
+      "5,5.000,40000",
+    ])
+  })
+}
+
+const lamp_cues = "channels 1 2 3 lamp\ncue up fade 1\n  1-3 @ 100%\n"
+
+test "a wrong list exits with 2, and quotes its first wrong item" with scenarios {
+  with_files(lamp_cues, "0 go up\n", () => {
+    expect_wrong_list("1,Lamp,9", "'Lamp' isn't a declared channel")
+    expect_wrong_list("1,1,frame", "'frame' isn't a declared channel")
+    expect_wrong_list("lamp,3-1", "'3-1' runs backward")
+    expect_wrong_list("lamp-3,,9", "'lamp-3' runs backward")
+    expect_wrong_list("1-9", "'1-9' has an end, '9', that isn't a declared channel")
+    expect_wrong_list("1-", "'1-' has an end, '', that isn't a declared channel")
+    expect_wrong_list("1-2-3", "'1-2-3' has an end, '2-3', that isn't a declared channel")
+    for list in ["1,,2", "1,", ",1", ""] {
+      expect_wrong_list(list, "'' is empty: expected a channel or a range")
+    }
+
+    expect run_command("cues timeline --channels -lamp") == CommandResult {
+      exit_code: 2,
+      stderr: "cuefade: --channels: '-lamp' has an end, '', that isn't a declared channel\n",
+    }
+  })
+}
+
+test "a mistake in either file is reported before a wrong list" with scenarios {
+  command =
+    "cues timeline " + each("--channels 1,moon", "--channels=", "--channels -lamp", "--channels 1")
+  with_files(lamp_cues, "0 go up\n1 go down\n", () => {
+    expect run_command(command) == CommandResult {
+      exit_code: 1,
+      stderr: "cuefade: timeline:2: the cue file has no cue 'down'\n",
+    }
+
+    write_file("cues", "{lamp_cues}2 @ 0")
+    expect run_command(command) == CommandResult {
+      exit_code: 1,
+      stderr: "cuefade: cues:4: channel '2' already has a level here\n",
+    }
+  })
+}

@@ -1,5 +1,6 @@
 // Draws channels in any order, and checks which of them a range gives. These tests don't rely on
 // the plain reader.
+import ./channel_list
 import ./cue_file
 import ./show { Show }
 
@@ -110,8 +111,76 @@ test "two numbers give those between them in any order, and other ranges go by d
   Rig.of(drawn, split).check(use)
 }
 
-test "every range is right among all the names, declared rising or falling" {
+fn all_names() -> List<Name> {
   var names = List.filled_by(words.size, word => Name.word(word))
   for rank in 0..numbers.size { names.extend([Name.number(rank, 0), :number(rank, 2)]) }
+  names
+}
+
+test "every range is right among all the names, declared rising or falling" {
+  names = all_names()
   Rig { above: each(names, names.reversed()), below: [:number(2, 1)] }.check(each(Use.all))
+}
+
+// An item of --channels: a name or a range. It picks from the declared names and one other.
+data Item { first: u8, last: u8? }
+
+// Returns an item's text, and its columns unless it's wrong.
+fn Item.meant(self, declared: [Name]) -> (Text, List<Name>?) {
+  names = declared + [Name.word(0)]
+  first = names[Int(@first) % names.size]
+  pick = @last else return (first.spelled(), if declared.has(first) { [first] } else { none })
+  last = names[Int(pick) % names.size]
+  var columns = Rig { above: declared, below: [] }.meant(first, last)
+  if first is :number(_, _) and last is :number(_, _) and edit columns is some(found) {
+    found.sort_by(name => if name is :number(rank, _) { rank } else { panic("it's a number") })
+  }
+
+  ("{first.spelled()}-{last.spelled()}", columns)
+}
+
+fn check_list(declared: [Name], items: [Item]) {
+  meant = items.map(item => item.meant(declared))
+  list = meant.map(((text, _)) => text).join(",")
+  show = cue_file.parse(declarations(declared))
+  if meant.first_where(((_, columns)) => columns is none) is some((wrong, _)) {
+    _ = channel_list.parse(list, show) catch e {
+      expect (list, e.item) == (list, wrong)
+      return
+    }
+
+    panic("'{list}' was accepted")
+  }
+
+  var expected = List<Name>()
+  for (_, columns) in meant {
+    for name in columns else [] { expected.push_unique(name) }
+  }
+
+  expect (list, channel_list.parse(list, show).map(channel => declared[channel]))
+    == (list, expected)
+}
+
+type Items = List<Item> where 1 <= it.size <= 4
+
+test "a list has each item's channels in turn, or is refused at its first wrong item" (
+  first: Name,
+  drawn: Names,
+  items: Items,
+) {
+  declared = Set.of([first] + drawn).keys()
+  check_list(declared, items)
+
+  // Most drawn lists have a wrong item, so they're tried without those too.
+  right = items.filter(item => item.meant(declared).1 is not none)
+  if not right.is_empty() { check_list(declared, right) }
+}
+
+test "every listed range is in order among all the names, declared rising or falling" {
+  declared = each(all_names(), all_names().reversed())
+  for first in 0..declared.size {
+    for last in 0..declared.size {
+      check_list(declared, [Item { first: u8(first), last: u8(last) }])
+    }
+  }
 }
