@@ -19,9 +19,21 @@ pub fn WrongItem.message(self) -> Text {
 // Returns each item's channels in turn. One that's given again stays where it first came, so that
 // no two columns have the same name.
 pub fn parse(list: Str, show: Show) -> List<Size> {
+  claim if succeeds { result.all_distinct(channel => channel) }
+  claim if succeeds {
+    every channel in result { channel < show.channels.size }
+  }
+
   var declared = Roster.new(), chosen = Set<Size>()
-  for channel in show.channels { declared.add(channel.name) }
+  for i, channel in show.channels {
+    invariant declared.names.size == i
+
+    declared.add(channel.name)
+  }
+
   for item in list.split(',') {
+    invariant every channel in chosen { channel < show.channels.size }
+
     chosen.extend(declared.select(item) catch fault { fail WrongItem { item, fault } })
   }
 

@@ -35,6 +35,8 @@ type Reader {
   claim every channel in @show.channels { not sheet.fixed_columns.has(channel.name) }
 
 pub fn parse(file: Str) -> Show {
+  claim if succeeds { sheet.has_own_names(result) }
+
   // No two columns of the show's full sheet have the same name.
   claim if succeeds {
     sheet.column_names(result, sheet.all_channels(result)).all_distinct(name => name)

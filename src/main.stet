@@ -70,6 +70,28 @@ fn run(options: Options) {
       and asked.to == options.to?.millis
   }
 
+  // The list is checked after both files, and the sheet has the channels that it gave.
+  claim before channel_list.parse(list, listed_from) {
+    (any cue_file.parse(_) returned parsed { identical(parsed, listed_from) })
+      and timeline_file.parse returned _
+      and options.channels is some(given)
+      and list == given.text()
+  }
+
+  claim before io.with_stdout(_) { options.channels is none or channel_list.parse returned _ }
+  claim before sheet.write(shown, _, _, columns, _) {
+    if options.channels is none {
+      columns == sheet.all_channels(shown)
+    } else {
+      any channel_list.parse(_, _) returned chosen { chosen == columns }
+    }
+  }
+
+  // No two columns have the same name, whatever was chosen.
+  claim before sheet.write(shown, _, _, columns, _) {
+    sheet.column_names(shown, columns).all_distinct(name => name)
+  }
+
   cue_text = read(options.cues)
   timeline_text = read(options.timeline)
   show = cue_file.parse(cue_text) catch e { fail mistake_in(options.cues, e) }

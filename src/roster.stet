@@ -55,6 +55,10 @@ fn Roster.range(self, first_name: Str, last_name: Str) -> List<Size> {
     }
   }
 
+  claim if succeeds {
+    every channel in result { channel < @names.size }
+  }
+
   (first, last) = (@channel(first_name), @channel(last_name))
   var channels = List<Size>()
   if number_key.of(first_name) is some(low) and number_key.of(last_name) is some(high) {
@@ -81,6 +85,10 @@ fn Roster.range(self, first_name: Str, last_name: Str) -> List<Size> {
 
 // Returns the channels of a word, which is a name or FIRST-LAST.
 pub fn Roster.select(self, word: Str) -> List<Size> {
+  claim if succeeds {
+    every channel in result { channel < @names.size }
+  }
+
   (first_name, some(last_name)) = word.cut('-') else return [@channel(word)]
   channels = @range(first_name, last_name)
   if channels.is_empty() { fail Fault.backward }

@@ -47,7 +47,19 @@ pub fn all_channels(show: Show) -> List<Size> {
 }
 
 pub fn column_names(show: Show, channels: [Size]) -> List<Text> {
+  claim result.size == 2 + channels.size and result[..2] == fixed_columns
+  claim every i, channel in channels { show.channels.get(channel)?.name == result[2 + i] }
+  claim if has_own_names(show) and channels.all_distinct(channel => channel) {
+    result.all_distinct(name => name)
+  }
+
   fixed_columns + channels.map(channel => show.channels[channel].name)
+}
+
+// Whether each channel has a name of its own, which isn't a fixed column's.
+pub spec fn has_own_names(show: Show) -> Bool {
+  show.channels.all_distinct(channel => channel.name)
+    and every channel in show.channels { not fixed_columns.has(channel.name) }
 }
 
 // Passes `add` a row at a time, so a long show takes no more memory than a short one.
