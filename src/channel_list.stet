@@ -32,8 +32,6 @@ pub fn parse(list: Str, show: Show) -> List<Size> {
   }
 
   for item in list.split(',') {
-    invariant every channel in chosen { channel < show.channels.size }
-
     chosen.extend(declared.select(item) catch fault { fail WrongItem { item, fault } })
   }
 

@@ -96,6 +96,7 @@ fn Roster.between(self, low: NumberKey, high: NumberKey) -> List<Size> {
       every position in all[i].value { channels.has(position) }
     }
 
+    // Each entry's key is above all those before it, so adding its channels keeps the order.
     invariant @goes_by_value(channels)
 
     prove entry == all[at]
