@@ -27,3 +27,7 @@ printf '475199,10799.977,65534\n475200,10800.000,65535\n' > expected
 cut -d, -f1,2,514 played | diff expected -
 
 "$PROGRAM" cues timeline --from 10799.977 | tail -n +2 | diff played -
+
+# A few of its channels have the same rows as the full sheet, and end with it.
+"$PROGRAM" cues timeline --from 9990 | cut -d, -f1-8,14 > expected
+"$PROGRAM" cues timeline --from 9990 --channels 1-6,12 | cmp expected -

@@ -20,3 +20,18 @@ awk 'BEGIN {
 
 "$PROGRAM" cues timeline > played
 cmp expected played
+
+# A list of about 120 KB, which is near the most that one argument can hold, and then every channel.
+list=$(awk 'BEGIN { for (i = 199998; i >= 183000; i -= 2) printf "%d-%d,", i, i + 1 }')
+awk 'BEGIN {
+  for (i = 199998; i >= 183000; i -= 2) { order[n++] = i; order[n++] = i + 1 }
+  for (i = 0; i < 183000; i++) order[n++] = i
+  printf "frame,seconds"
+  for (i = 0; i < n; i++) printf ",%d", order[i]
+  printf "\n0,0.000"
+  for (i = 0; i < n; i++) printf ",%d", int(order[i] / 2) % 65536
+  print ""
+}' > expected
+
+"$PROGRAM" cues timeline --channels "${list}0-199999" > played
+cmp expected played
