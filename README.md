@@ -26,9 +26,37 @@ frame,seconds,1,2,3,lamp
 | `--fps N` | Frames a second, from 1 to 1000. The default is 44. Frame 0 is at time 0. |
 | `--from SECONDS` | Start with the first frame at or after this time. The default is 0. |
 | `--to SECONDS` | End with the first frame at or after this time. By default, that's when every cue has been fired, every channel's delay has ended and everything has landed. |
+| `--channels LIST` | Print only these channels, in this order, as in `lamp,1-6,12`. The default is all of them. See [Choosing channels](#choosing-channels). |
 
 It exits with 1 for a mistake in a file, which it reports with the line's number, with 2 for a wrong
 option or a file that can't be read as UTF-8, and with 3 if the output couldn't be written.
+
+## Choosing channels
+```
+tmp/cuefade examples/dawn.cues examples/dawn.timeline --fps 2 --from 1.5 --to 3 --channels lamp,2
+```
+```
+frame,seconds,lamp,2
+3,1.500,0,22500
+4,2.000,65535,16250
+5,2.500,65535,10000
+6,3.000,16384,10000
+```
+
+The list is channel names and ranges, with commas between them and no spaces. After `frame` and
+`seconds`, the sheet has each item's columns in turn. **A channel that's given twice has one column,**
+where it first comes, so `3,1-4` gives 3, 1, 2 and 4.
+
+A range has the channels that it would have on the last line of the cue file. Between two numbers, its
+columns go by rising value, and equal values, such as `7` and `07`, go in the order declared. Any other
+range's columns go in the order declared.
+
+The option only chooses columns. With no `--to`, the sheet still ends when the whole show does, so sheets
+of different channels line up row for row.
+
+A name or a range's end that isn't declared, a range that runs backward, an empty item and an empty
+list are each a wrong option, and the message quotes the first item at fault. The list is checked after
+both files, so a mistake in either is reported first.
 
 ## The cue file
 ```
@@ -49,7 +77,7 @@ curve lamp                   # this one is slow to come up
   100% -> 100%
 ```
 
-- `channels NAME...` declares channels, before they're used, in the order of the output's columns.
+- `channels NAME...` declares channels, before they're used, in the order of the full sheet's columns.
   There can be several such lines. A name is made of ASCII letters, digits, `_` and `.`. It can't be
   `frame` or `seconds`, which name the first two columns.
 - `cue NAME [delay SECONDS] [fade SECONDS] [follow SECONDS NEXT]` begins a cue. Those three go in any
@@ -168,13 +196,16 @@ Proved, for all inputs:
   text spells its frame, time and levels.
 - **Numbers.** A word is accepted as a time, a split time or a level exactly when it's well formed and in
   range, and then has the value that's written, with a percentage rounded to the nearest level.
-- **Ranges of numbers.** Given two declared ends that are only digits, the reader finds exactly the
-  channels declared so far whose names are only digits, with values from the first to the last, however
-  long the names and in whatever order they came. Splitting the range at its `-`, refusing one that runs
-  backward and giving those channels their level or curve are only tested, as are the other ranges.
-- **Columns.** A cue file that's accepted gives a list of column names that all differ. Printing that
-  list as the header is only tested.
-- **Mistakes.** If either file's reader finds a mistake, nothing is printed on standard output.
+- **Ranges.** Given two declared ends that are only digits, a range has exactly the channels declared so
+  far whose names are only digits, with values from the first to the last, however long the names and in
+  whatever order they came. They go by rising value, and equal values in the order declared. Any other
+  range has those declared from its first through its last, in order. Splitting the range at its `-`,
+  refusing one that runs backward and giving those channels their level, curve or column are only tested.
+- **Columns.** A sheet's column names all differ, with or without `--channels`. Each channel's column has
+  that channel's name and levels, and the frames are the same whichever channels are chosen. Printing
+  the list of names as the header is only tested.
+- **Mistakes.** If either file's reader finds a mistake, or the list of channels is refused, nothing is
+  printed on standard output. The list is only checked once both files have been accepted.
 
 Only tested:
 - **Reading the files:** splitting them into lines and words, giving each number and name to the right
@@ -183,6 +214,8 @@ Only tested:
   by generated mixes of those. Ranges are also tried among channels that are declared in generated
   orders, the rule for `#` on every short line from a small alphabet, and loops on every way to link
   five cues.
+- **Reading the list of channels:** that it gives each item's channels in turn, and is refused at its
+  first wrong item. It's compared with a plain model, on generated lists and orders of declaration.
 - Reading the options, the CSV's header, getting the rows to standard output, the messages and the exit
   codes.
 - That a run finishes. The proofs don't rule out a panic: array indexes, integer overflow and the rule
@@ -190,7 +223,8 @@ Only tested:
 
 The tests also compare the output with a slow, separate model: whole sheets of short generated shows,
 and parts of shows that last up to thousands of years, at any frame rate. A script plays a three-hour
-show of 512 channels, which takes about 10 seconds and 50 MB. Memory grows with the number of levels
-that the cues store: 1,000 cues that each set 16,384 channels take about 1.4 GB. It also grows with
-the firings, follow-ons included, and with the number of different times in each cue that's fired, even
-past `--to`: 10,000 firings of a cue whose 512 channels each have their own split delay take 1.6 GB.
+show of 512 channels, which takes about 10 seconds and 50 MB. `--channels` makes the sheet smaller, but
+not much quicker, since every channel is still worked out. Memory grows with the number of levels that
+the cues store: 1,000 cues that each set 16,384 channels take about 1.4 GB. It also grows with the
+firings, follow-ons included, and with the number of different times in each cue that's fired, even past
+`--to`: 10,000 firings of a cue whose 512 channels each have their own split delay take 1.6 GB.
