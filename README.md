@@ -163,62 +163,66 @@ moves a submaster's slider, at once or with `fade SECONDS`. Channels and sliders
    curve is a straight line, rounded to the nearest level, with halves going up.
 
 ## What's proved and what's tested
-Most of the proofs begin with the show and the timeline as they were read from the files, and end with
-the text of each row. src/rules.stet says what every level should be at any moment, and each row is
-proved to have those levels for its frame's exact time.
+The proofs are about the show as it was read. **Reading the files and the options is only tested,** apart
+from the numbers and ranges below. So it's proved that a channel follows the levels, times and curve that
+it was given, but only tested that it's given the ones that you wrote. src/rules.stet says what every
+level should be at any moment, and each row is proved to have those levels for its frame's exact time.
 
 Proved, for all inputs:
 - **Firings.** Every line of the timeline takes effect once. A cue takes each of its channels over once,
-  at its firing time plus that channel's delay, which is chosen as above. That relies on the reader's
-  giving a channel one level in a cue, which is only tested. Lines that start together go in the order
-  they were fired, and then in the order of the file.
+  at its firing time plus that channel's delay. If the delay is split, the channel's level at the firing
+  chooses the half. Cues that start together go in the order they were fired, and then in the order of
+  their lines.
 - **Up and down.** A fade that raises a channel takes its up time, and one that lowers it its down time.
-- **Follow-ons.** Writing out a firing gives that firing and then exactly its chain of follow-ons, as
-  ordinary firings at the right times, and is refused just when one would be after 10^12 seconds.
-  Doing that for each line of the timeline is only tested, as is finding NEXTs and loops.
+- **Follow-ons.** A firing brings exactly its chain of follow-ons, as ordinary firings at the right times.
+  The chain is refused just when one would be after 10^12 seconds. That this is done for every `go`
+  line is only tested.
 - **No jump.** A cue takes each of its channels from the level that the old fade has reached as that
-  channel's delay ends, so the cues' level doesn't jump unless the fade time that it gets is 0.
-- **Nothing else is disturbed.** On the channels that are still in a cue's delay, and on the channels and
-  sliders that it doesn't mention, the levels are what they'd be without that one firing. Moving a slider
-  never changes the cues' level.
-- **Landing.** Unless another line takes it over, a fade is exactly on target once its time is up, and
-  not before, if it had any way to go. It stays within one level of the straight line, and never
-  overshoots or turns back. That goes for sliders too. It's about the fade itself: once a submaster
-  or a curve has rounded it, the printed level can reach its final value sooner.
+  channel's delay ends. So the cues' level doesn't jump, unless the channel's fade time is 0.
+- **Nothing else is disturbed.** A firing has no effect on a channel until that channel's delay ends, and
+  none on the channels that the cue doesn't mention, or on sliders. A follow-on counts as a firing of
+  its own. Moving a slider never changes the cues' level, or another slider.
+- **Landing.** Unless it's taken over, a fade is exactly on target once its time is up, and not before,
+  if it had any way to go. It stays within one level of the straight line, and never overshoots or turns
+  back. That goes for sliders too. It's about the fade itself: once a submaster or a curve has rounded
+  it, the printed level can reach its final value sooner.
 - **Submasters.** A channel's output is its curve applied to the highest of the cues' level and each
-  submaster's contribution, and a contribution is the nearest level to the exact product.
+  submaster's contribution. A contribution is the stored level times the slider, to the nearest level.
 - **Curves.** A curve gives exactly its table's output at each row, and the nearest level to the line
   between rows.
 - **Frame rates.** A moment has the same levels at every frame rate, whichever other frames are printed.
-- **Frames.** There's a row for each frame, in order, from the first at or after `--from` to the first at
-  or after `--to`. With no `--to`, the last row is the first on which every cue has been fired, every
-  delay that's used has ended and everything has landed, and no light would change after it. A row's
-  text spells its frame, time and levels.
+- **Frames.** There's a row for each frame, in order, with its number, time and levels. They run from the
+  first frame at or after `--from` to the first at or after `--to`. With no `--to`, they stop as soon as
+  every cue has been fired, every delay that's used has ended and everything has landed. No light would
+  change after that. There's always at least one row.
 - **Numbers.** A word is accepted as a time, a split time or a level exactly when it's well formed and in
-  range, and then has the value that's written, with a percentage rounded to the nearest level.
-- **Ranges.** Given two declared ends that are only digits, a range has exactly the channels declared so
-  far whose names are only digits, with values from the first to the last, however long the names and in
-  whatever order they came. They go by rising value, and equal values in the order declared. Any other
-  range has those declared from its first through its last, in order. Splitting the range at its `-`,
-  refusing one that runs backward and giving those channels their level, curve or column are only tested.
-- **Columns.** A sheet's column names all differ, with or without `--channels`. Each channel's column has
-  that channel's name and levels, and the frames are the same whichever channels are chosen. Printing
-  the list of names as the header is only tested.
-- **Mistakes.** If either file's reader finds a mistake, or the list of channels is refused, nothing is
-  printed on standard output. The list is only checked once both files have been accepted.
+  range. It then has the value that's written, with a percentage rounded to the nearest level.
+- **Ranges.** A range between two numbers has exactly the numbered channels declared so far from the
+  first value to the last, in whatever order they were declared. They go by rising value, and equal
+  values in the order declared. Any other range has the channels declared from its first through its
+  last, in order. The proof starts from the two ends, so getting those from `FIRST-LAST` is only tested.
+- **Columns.** No two columns have the same name, and each channel's column has that channel's name and
+  levels. Choosing channels never changes which frames are printed. That the columns are the ones that
+  you listed, in your order, is only tested.
+- **Mistakes.** If a mistake is found in either file or in the list of channels, nothing is printed on
+  standard output. The list is only checked once both files have been accepted.
 
 Only tested:
-- **Reading the files:** splitting them into lines and words, giving each number and name to the right
-  cue, channel or curve, and finding each mistake and its line. The readers are compared with separate
-  plain ones on a pair of files that's damaged by single slips at every character, word and line, and
-  by generated mixes of those. Ranges are also tried among channels that are declared in generated
-  orders, the rule for `#` on every short line from a small alphabet, and loops on every way to link
-  five cues.
-- **Reading the list of channels:** that it gives each item's channels in turn, and is refused at its
-  first wrong item. It's compared with a plain model, on generated lists and orders of declaration.
-- Reading the options, the CSV's header, getting the rows to standard output, the messages and the exit
-  codes.
-- That a run finishes. The proofs don't rule out a panic: array indexes, integer overflow and the rule
+- **Reading the files.** That covers:
+  - splitting them into lines, words and comments;
+  - giving each level, time, curve and follow-on to the right cue or channel, and only once;
+  - letting a channel's own times replace the cue's, and its own curve the one for all;
+  - finding each mistake and its line, such as a backward range or a loop of follow-ons.
+
+  The readers are compared with separate plain ones on a pair of files that's damaged by single slips at
+  every character, word and line, and by generated mixes of those. Ranges are also tried among channels
+  that are declared in generated orders, the rule for `#` on every short line from a small alphabet, and
+  loops on every way to link five cues.
+- **Reading the list of channels,** and refusing it at its first wrong item. It's compared with a plain
+  model, on generated lists and orders of declaration.
+- **The command itself:** reading the other options, printing the header and the rows, the messages and
+  the exit codes.
+- **That a run finishes.** The proofs don't rule out a panic. Array indexes, integer overflow and the rule
   that playback never goes back are checked at run time, where the compiler hasn't settled them.
 
 The tests also compare the output with a slow, separate model: whole sheets of short generated shows,
