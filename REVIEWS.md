@@ -42,3 +42,46 @@ These follow README.md and NOTES.md as they're written, but could hurt a user.
 The owner has already accepted two more, which are still as described. A three-hour fade that's fired ten
 times a second is at 0 after ten minutes. `cue LX # 1 fade 3` snaps, and likewise `curve # 2` is for
 every channel.
+
+## 2027-01-06, at 952a901
+A second look at the same code, where the first review didn't go. One very small bug, in an exit code.
+No wrong level, missing frame or panic was found.
+
+### What was tried
+- 164 control, invisible, space and look-alike characters, each put in at every position of both files.
+  Each of the 25,912 runs gave the unchanged sheet, or was refused with exit code 1 and no frames.
+- Files in UTF-16, UTF-32 and Latin-1, or with zero bytes or a Ctrl-Z. Odd file names, other spellings of
+  the options, keywords as names, and files with several mistakes, which came in NOTES.md's order.
+- Output to a slow pipe, a socket and a terminal, blocking or not, with the program stopped and resumed:
+  every byte arrived. A closed or read-only output, and a limit on the file's size, each gave exit code 3.
+- Other large shapes: 512 curves of 65,536 rows (4 s, 1.7 GB), ten million slider moves (6 s, 1.5 GB), a
+  timeline of over 4 GB (12 s), a million channels in falling order, and a loop of a million follow-ons.
+
+### Bug: `--help` exits with 101 if it can't be written
+```
+tmp/main --help > /dev/full
+```
+- **Right answer:** exit code 3, which README.md gives "if the output couldn't be written". A sheet that's
+  sent to the same place gets 3.
+- **What it did:** exit code 101, and `The program couldn't write its standard output.`
+
+The first review's bug is still there, and is wider than it says. A comment line is also refused after the
+other direction marks (U+061C, U+202A to U+202E, U+2066 to U+2069), and after U+FE0F.
+
+### For the owner to decide
+1. **A split delay makes a big, busy show over ten times slower.** Two cues that take 16,384 channels to
+   full and to 0 were fired in turn, eight times a second for three hours. The last second
+   (`--from 10799`) took about 10 s with `delay 0.01`, and over two minutes with `delay 0.01/0.02`.
+   README.md warns only of the memory.
+2. **Submasters that are up cost time in every frame, even at rest.** With 100 of them over 512 channels,
+   `--to 10800 --channels 1` took 65 s, and 3 s with their sliders down.
+3. **Two good timelines may be refused once they're joined.** If each begins with a byte-order mark, as
+   some Windows editors write, and the second's first line is `5 go a`, the message reads as
+   `'5' isn't a time`. The mark is between the quotes, but can't be seen.
+4. **Names that look the same can be different cues.** A second `cue a`, with a no-break space after the
+   `a`, isn't reported as a repeat, and `go a` fires only the first. Likewise, a cue `café` isn't found if
+   the timeline spells the `é` as `e` and a combining accent.
+5. **A file that's filled with zeros from inside a comment passes for a whole one,** as might happen in a
+   crash. A timeline of `# act one` and 4,096 zero bytes gives one dark frame, with exit code 0.
+6. **`--fps 29.97` is refused,** so a sheet can't match video at that rate. README.md says "from 1 to
+   1000", and not that it must be a whole number.
