@@ -624,3 +624,16 @@ test "a mistake in either file is reported before a wrong list" with scenarios {
     }
   })
 }
+
+const zero_help = "the line has a zero byte (U+0000), so the file may be damaged"
+
+test "a file that's filled with zeros from inside a comment is refused" with scenarios {
+  zeros = "\u{0}".repeat(each(4, 16, 4096))
+  with_files("channels 1\ncue a\n1 @ 50\n", "# act one{zeros}", () => {
+    expect_mistake("timeline:1: {zero_help}")
+
+    write_file("cues", "channels 1 2\ncue a\n1 @ 50\n2 @ 60 # warm{zeros}")
+    write_file("timeline", "0 go a\n")
+    expect_mistake("cues:4: {zero_help}")
+  })
+}
