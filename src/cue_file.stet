@@ -35,6 +35,7 @@ type Reader {
   claim every channel in @show.channels { not sheet.fixed_columns.has(channel.name) }
 
 pub fn parse(file: Str) -> Show {
+  claim if succeeds { not file.has(0) }
   claim if succeeds { sheet.has_own_names(result) }
 
   // No two columns of the show's full sheet have the same name.

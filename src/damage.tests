@@ -237,3 +237,18 @@ test "whatever a line ends with, the next one isn't lost in its comment" {
   expect real_reading(cues, plain_timeline) == if ends_line { meant } else { :wrong_cues(2) }
   expect real_reading(plain_cues, timeline) == if ends_line { meant } else { :wrong_timeline(1) }
 }
+
+test "a zero byte is refused at its line, wherever it is and whatever follows it" {
+  file = each(good_cues, good_timeline)
+  for at in 0..=file.size {
+    line = 1 + file[..at].count("\n")
+    for rest in [file[at..], "", "\u{0}\u{0}\u{0}\n\u{0}"] {
+      zeroed = "{file[..at]}\u{0}{rest}"
+      if file == good_cues {
+        expect real_reading(zeroed, good_timeline) == :wrong_cues(line)
+      } else {
+        expect real_reading(good_cues, zeroed) == :wrong_timeline(line)
+      }
+    }
+  }
+}

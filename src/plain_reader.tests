@@ -16,7 +16,7 @@ fn statements(file: Str) -> List<Statement> {
   unmarked = file.trim_prefix("\u{feff}").trim_prefix("\u{feff}")  // An editor may add a second.
   for whole in unmarked.split('\n') {
     line += 1
-    if whole.trim().chars.any(char => Int(char) is 11..=13 | 0x85 | 0x2028..=0x2029) {
+    if whole.trim().chars.any(char => Int(char) is 0 | 11..=13 | 0x85 | 0x2028..=0x2029) {
       fail Refused { line }
     }
 

@@ -9,6 +9,8 @@ data Names { cues: Map<Text, Size>, submasters: Map<Text, Size> }
 // Returns the events in the order of their lines, which needn't be the order of their times.
 // A firing's follow-ons come directly after it, as if they had been written there.
 pub fn parse(file: Str, show: Show) -> List<Event> {
+  claim if succeeds { not file.has(0) }
+
   names = Names {
     cues: positions(show.cues.map(cue => cue.name)),
     submasters: positions(show.submasters.map(submaster => submaster.name)),
