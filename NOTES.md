@@ -27,6 +27,7 @@
 12. **Follow-ons give exactly the sheet that writing out their firings by hand would.**
 13. **A chosen channel's column has its name, and exactly the levels that it has in the full sheet.**
 14. **Choosing channels never changes which frames are printed.**
+15. **A file that has a zero byte never gives a sheet.**
 
 ## Other rules
 - Firing a cue again, even while it's running, starts its whole fade afresh from the current levels.
@@ -49,8 +50,10 @@
 - Words are separated by spaces and tabs. A no-break or other Unicode space will do after a comment's
   `#`, but just before the `#` it's part of a word, and so a mistake.
 - Only the first mistake that's found is reported. The cue file is read before the timeline. A file's
-  line endings and where its comments begin are checked first, then its lines in order. Last in the cue
-  file come each curve's running from 0 to 100%, then unknown NEXTs, and then loops of follow-ons.
+  zero bytes, line endings and where its comments begin are checked first, then its lines in order. Last
+  in the cue file come each curve's running from 0 to 100%, then unknown NEXTs, and then loops of
+  follow-ons.
+- A file that isn't UTF-8 can't be read, and so exits with 2, even if it has a zero byte too.
 - An unknown NEXT is reported at the heading that names it, and a loop at the file's first heading
   that's in one. A follow-on after 10^12 seconds is reported at the timeline line that began its chain.
 - It's a mistake to give `delay`, `fade` or `follow` twice on a line, a time on a submaster's stored

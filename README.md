@@ -105,6 +105,8 @@ begins with a `#` that stands alone, with white space before it, and white space
 it. A comment may have more `#`s, but any other is a mistake, as in `LX#1`, `LX #1` or `fade 3 ## slow`.
 That can't catch everything: **`cue LX # 1 fade 3` is a cue `LX` and a comment,** so it has no fade.
 
+A zero byte (`U+0000`), as a crash can leave, is a mistake anywhere in either file, even in a comment.
+
 ## Timing a cue
 ```
 channels sun moon lamp
@@ -206,6 +208,7 @@ Proved, for all inputs:
   you listed, in your order, is only tested.
 - **Mistakes.** If a mistake is found in either file or in the list of channels, nothing is printed on
   standard output. The list is only checked once both files have been accepted.
+- **Zero bytes.** A file that has one is never accepted. The line that's reported is only tested.
 
 Only tested:
 - **Reading the files.** That covers:

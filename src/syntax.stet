@@ -20,9 +20,29 @@ fn stands_alone(before: Str, after: Str) -> Bool {
   before.trim_end() != before and after.first_chars(1).chars.all(char => char.is_space())
 }
 
+// Splitting a file into lines loses none of its zero bytes.
+proof fn zero_is_in_a_line(file: [u8]) {
+  claim if file.has(0) {
+    any line in file.line_list() { line.has(0) }
+  }
+
+  end = file.find_or_end('\n')
+  if end < file.size { zero_is_in_a_line(file[end + 1..]) }
+}
+
 pub fn lines(file: Str) -> List<Line> {
+  claim if succeeds { not file.has(0) } by { zero_is_in_a_line(file.trim_prefix("\u{feff}")) }
+
   var found = List<Line>()
   for index, whole in file.trim_prefix("\u{feff}").lines() {
+    // A crash can turn the rest of a file into zeros, which a comment would hide.
+    if whole.has(0) {
+      fail Mistake {
+        line: index + 1,
+        message: "the line has a zero byte (U+0000), so the file may be damaged",
+      }
+    }
+
     if has_other_line_break(whole.trim()) {
       fail Mistake { line: index + 1, message: "lines must end with LF or CR LF" }
     }
