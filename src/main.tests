@@ -637,3 +637,19 @@ test "a file that's filled with zeros from inside a comment is refused" with sce
     expect_mistake("cues:4: {zero_help}")
   })
 }
+
+test "a name with a character that can't be seen is refused at its heading" with scenarios {
+  with_files("channels 1\ncue a\n1 @ 50\ncue a\u{a0}\n1 @ 60\n", "0 go a\n", () => {
+    expect_mistake("cues:4: a name can't have the invisible or control character U+00A0")
+
+    write_file("cues", "channels 1\ncue a\n1 @ 50\nsub wa\u{200b}sh\n1 @ 60\n")
+    expect_mistake("cues:4: a name can't have the invisible or control character U+200B")
+  })
+}
+
+test "the two spellings of an accented letter make different names" with scenarios {
+  cues = "channels 1\ncue caf\u{e9}\n1 @ 10\ncue cafe\u{301}\n1 @ 20\n"
+  with_files(cues, "0 go cafe\u{301}\n1 go caf\u{e9}\n", () => {
+    expect_rows("--fps 1", ["frame,seconds,1", "0,0.000,20", "1,1.000,10"])
+  })
+}
