@@ -1,5 +1,6 @@
 // Reads a cue file. README.md describes the format.
 import graph { Graph }
+import unicode
 import ./curve { Curve, Row }
 import ./level { Level }
 import ./roster { Roster }
@@ -34,8 +35,23 @@ type Reader {
   claim @roster.names.keys() == @show.channels.map(channel => channel.name)
   claim every channel in @show.channels { not sheet.fixed_columns.has(channel.name) }
 
+// Whether it has no white space, and no default ignorable or control character.
+spec fn is_legible(name: Str) -> Bool {
+  every char in name.char_list() {
+    not char.is_space()
+      and not unicode.is_default_ignorable(char)
+      and unicode.category(char) != :control
+  }
+}
+
+spec fn has_legible_names(show: Show) -> Bool {
+  (every cue in show.cues { is_legible(cue.name) })
+    and every submaster in show.submasters { is_legible(submaster.name) }
+}
+
 pub fn parse(file: Str) -> Show {
   claim if succeeds { not file.has(0) }
+  claim if succeeds { has_legible_names(result) }
   claim if succeeds { sheet.has_own_names(result) }
 
   // No two columns of the show's full sheet have the same name.

@@ -252,3 +252,41 @@ test "a zero byte is refused at its line, wherever it is and whatever follows it
     }
   }
 }
+
+// Every character that has one of these Unicode properties.
+fn chars_with(properties: [Str]) -> List<Char> {
+  var found = List<Char>()
+  for property in properties {
+    ranges = unicode.property_ranges(property) else panic("Unicode has this property")
+    for ends in ranges.chunks(2) {
+      for code in ends[0]..=ends[1] {
+        found.push(Char.of(u32(code)) else panic("none is a surrogate"))
+      }
+    }
+  }
+
+  found
+}
+
+test "a name is refused for any invisible or control character, with the first one's code" {
+  heading = each("cue", "sub")
+  (before, after) = each(("", "a"), ("a", ""), ("א", "b\u{2060}"))
+  breaks = line_breaks()
+  for char in chars_with(["White_Space", "Default_Ignorable_Code_Point", "Cc"]) {
+    if char is ' ' | '\t' or breaks.has("{char}") { continue }  // These end the name or its line.
+    cues = "channels c\n{heading} {before}{char}{after}\nc @ 5"
+    code = "U+{Int(char).hex(4).upper_ascii()}"
+    _ = cue_file.parse(cues) catch e {
+      expect e.line == 2 and e.message.contains(code)
+      continue
+    }
+
+    panic("a name with {code} was accepted")
+  }
+}
+
+test "a name may be in any alphabet" {
+  name = each("свет", "φως", "אוֹר", "نُور", "रोशनी", "แสง", "光", "빛", "ánh", "🌙")
+  cues = "channels c\ncue {name}\nsub {name}"
+  expect real_reading(cues, "0 go {name}\n0 sub {name} @ 5") is :read(_, _)
+}

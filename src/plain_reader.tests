@@ -1,5 +1,6 @@
 // Slow readers for the two files, written from README.md and NOTES.md. They share no code with the
 // real ones, and only say which line is wrong.
+import unicode
 import ./curve { Curve, Row }
 import ./level { Level }
 import ./show { Channel, Cue, Event, Follow, Look, Part, Show, Submaster, Times }
@@ -9,6 +10,8 @@ import ./timing { Millis }
 pub data Refused { line: Int }
 
 data Statement { line: Int, words: List<Text> }
+
+fn is_unseen(char: Char) -> Bool { unicode.is_default_ignorable(char) or char.is_space() }
 
 // `@` and `->` are words of their own, with or without spaces around them.
 fn statements(file: Str) -> List<Statement> {
@@ -190,6 +193,10 @@ pub fn read_show(file: Str) -> Show {
       curves[curves.size - 1].rows.push(row)
     } else {
       heading = words[0]
+      if heading is "cue" | "sub" and size > 1 {
+        said.insist(not words[1].chars.any(char => is_unseen(char) or Int(char) is 0..=31 | 127..=159))
+      }
+
       match heading {
         "channels" if size > 1 => for name in words[1..] {
           said.insist(name.bytes.all(byte => name_bytes.has(byte)) and not declared.has(name))
