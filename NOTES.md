@@ -27,7 +27,7 @@
 12. **Follow-ons give exactly the sheet that writing out their firings by hand would.**
 13. **A chosen channel's column has its name, and exactly the levels that it has in the full sheet.**
 14. **Choosing channels never changes which frames are printed.**
-15. **A file that has a zero byte never gives a sheet.**
+15. **A file that has a zero byte, or a name that has an invisible character, never gives a sheet.**
 
 ## Other rules
 - Firing a cue again, even while it's running, starts its whole fade afresh from the current levels.
@@ -43,6 +43,8 @@
 - The `seconds` column is cut off at the millisecond. The levels are those of the frame's exact time.
 - There's always at least one frame, even if the timeline is empty or `--from` is past its end.
 - Names are case-sensitive. A cue's or a submaster's name is one word, with no `#`, `@` or `->`.
+- A control character is one in Unicode's category Cc. Joiners and variation selectors are invisible, so
+  a name can't have the U+200C of some Persian words, or the U+FE0F of some emoji.
 - It's a mistake to repeat the name of a channel, a cue or a submaster, to give a channel two levels
   in one cue or submaster, or to give it two curves of its own.
 - It's a mistake to break a line with a CR alone, a vertical tab, a form feed, or Unicode's next-line,

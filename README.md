@@ -88,6 +88,12 @@ curve lamp                   # this one is slow to come up
 - `curve CHANNEL...` begins a dimmer curve. With no channels, it's for all those that have none of
   their own. Its rows are `REQUESTED -> OUTPUT`, and the requested levels rise from 0 to 100%.
 
+A cue's or a submaster's name may be in any alphabet, but it's a mistake for it to have a control
+character or an *invisible* one: one that Unicode lists as white space or as default ignorable, such as a
+no-break space or a direction mark. The message gives the first one's code, as in `U+00A0`. Otherwise
+**names are compared exactly as written,** so two can still look alike: `é` as one character isn't the
+same as `e` with a combining accent.
+
 Wherever channels are listed, `FIRST-LAST` is a range. Both ends must be declared above it, and it
 can't run backward.
 - If both ends are only digits, it goes by number. `1-6` is every channel declared above whose name is
@@ -166,7 +172,7 @@ moves a submaster's slider, at once or with `fade SECONDS`. Channels and sliders
 
 ## What's proved and what's tested
 The proofs are about the show as it was read. **Reading the files and the options is only tested,** apart
-from the numbers and ranges below. So it's proved that a channel follows the levels, times and curve that
+from what's listed as proved. So it's proved that a channel follows the levels, times and curve that
 it was given, but only tested that it's given the ones that you wrote. src/rules.stet says what every
 level should be at any moment, and each row is proved to have those levels for its frame's exact time.
 
@@ -209,6 +215,8 @@ Proved, for all inputs:
 - **Mistakes.** If a mistake is found in either file or in the list of channels, nothing is printed on
   standard output. The list is only checked once both files have been accepted.
 - **Zero bytes.** A file that has one is never accepted. The line that's reported is only tested.
+- **Names.** No cue or submaster of an accepted file has an invisible or a control character in its
+  name, going by the Unicode tables of Stet's library.
 
 Only tested:
 - **Reading the files.** That covers:

@@ -35,6 +35,9 @@ type Reader {
   claim @roster.names.keys() == @show.channels.map(channel => channel.name)
   claim every channel in @show.channels { not sheet.fixed_columns.has(channel.name) }
 
+  // No cue or submaster has a character in its name that can't be seen.
+  claim has_legible_names(@show)
+
 // Whether it has no white space, and no default ignorable or control character.
 spec fn is_legible(name: Str) -> Bool {
   every char in name.char_list() {
@@ -148,7 +151,20 @@ fn Clauses.times(self, line: Line, others: Times) -> Times {
   }
 }
 
+// A character that can't be seen would let two cues, or two submasters, seem to have one name.
+fn check_name(line: Line, name: Str) {
+  claim succeeds == is_legible(name)
+
+  for char in name.char_list() {
+    if syntax.is_invisible(char) or unicode.category(char) == :control {
+      code = Int(char).hex(4).upper_ascii()
+      fail line.mistake("a name can't have the invisible or control character U+{code}")
+    }
+  }
+}
+
 fn Reader.add_cue(edit self, line: Line, name: Str, words: [Str]) {
+  check_name(line, name)
   if @cue_positions.has(name) { fail line.mistake("there's already a cue '{name}'") }
   clauses = Clauses.of(words) else fail line.mistake(
     "expected 'cue NAME [delay SECONDS] [fade SECONDS] [follow SECONDS NEXT]'"
@@ -165,6 +181,7 @@ fn Reader.add_cue(edit self, line: Line, name: Str, words: [Str]) {
 }
 
 fn Reader.add_submaster(edit self, line: Line, name: Str) {
+  check_name(line, name)
   if @submaster_names.has(name) { fail line.mistake("there's already a submaster '{name}'") }
   @section = :submaster(@show.submasters.size)
   @show.submasters.push(Submaster { name })

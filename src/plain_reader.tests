@@ -194,7 +194,9 @@ pub fn read_show(file: Str) -> Show {
     } else {
       heading = words[0]
       if heading is "cue" | "sub" and size > 1 {
-        said.insist(not words[1].chars.any(char => is_unseen(char) or Int(char) is 0..=31 | 127..=159))
+        said.insist(
+          not words[1].chars.any(char => is_unseen(char) or Int(char) is 0..=31 | 127..=159)
+        )
       }
 
       match heading {

@@ -1,4 +1,5 @@
 // What the cue file and the timeline have in common: lines, comments, times and levels.
+import unicode
 import ./level { Level, full }
 import ./split { Split }
 import ./timing { Millis, max_millis }
@@ -8,6 +9,8 @@ pub data Mistake { line: Int, message: Text }
 
 // A line that says something, without its comment.
 pub data Line { number: Int, text: Str }
+
+pub fn is_invisible(char: Char) -> Bool { char.is_space() or unicode.is_default_ignorable(char) }
 
 // Unicode's line breaks, apart from LF. An editor may show any of them as the end of a line, but a
 // comment would run on past it, and hide a cue.
