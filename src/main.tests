@@ -653,3 +653,18 @@ test "the two spellings of an accented letter make different names" with scenari
     expect_rows("--fps 1", ["frame,seconds,1", "0,0.000,20", "1,1.000,10"])
   })
 }
+
+test "invisible characters at the start of a line are indentation" with scenarios {
+  cues = "\u{200e}# rig\nchannels 1\n \u{ad}\t\u{2067}# dawn\n\u{200f}cue אור fade 2\n"
+    + "\u{a0}\u{a0}1 @ 1000\n\u{61c}\u{fe0f}\n"
+  with_files(cues, "\u{200f}# act one\n0 go אור\n\u{202b}#1 go אור\n", () => {
+    expect_rows("--fps 1", ["frame,seconds,1", "0,0.000,0", "1,1.000,500", "2,2.000,1000"])
+  })
+}
+
+test "two timelines that each begin with a byte-order mark can be joined" with scenarios {
+  cues = "channels 1\ncue a\n1 @ 50\ncue b\n1 @ 70\n"
+  with_files(cues, "\u{feff}0 go a\r\n\u{feff}2 go b\r\n", () => {
+    expect_rows("--fps 1", ["frame,seconds,1", "0,0.000,50", "1,1.000,50", "2,2.000,70"])
+  })
+}
