@@ -290,3 +290,27 @@ test "a name may be in any alphabet" {
   cues = "channels c\ncue {name}\nsub {name}"
   expect real_reading(cues, "0 go {name}\n0 sub {name} @ 5") is :read(_, _)
 }
+
+fn indented(file: Str, indentation: Str) -> Text {
+  indentation + file.replace("\n", "\n{indentation}")
+}
+
+test "no invisible character at the start of a line changes what's read, unless it's a line break" {
+  set_time_limit(120s)
+  (before, after) = each(("", ""), (" \u{200f}", "\t"), ("", "\u{c}"), ("", "\r"))
+  (meant, breaks) = (real_reading(good_cues, good_timeline), line_breaks())
+  for char in chars_with(["White_Space", "Default_Ignorable_Code_Point"]) {
+    if breaks.has("{char}") { continue }
+    start = "{before}{char}{after}"
+    expect (Int(char), real_reading(indented(good_cues, start), indented(good_timeline, start)))
+      == (Int(char), meant)
+  }
+}
+
+test "indentation doesn't hide a line break that's a mistake" {
+  line = each("", "\u{200f}")
+    + each("\u{b}", "\u{85}", "\u{2028}", "\u{2029}", "#\r", "#\u{c}")
+    + each("\u{200f}", "# note", "0 go 1")
+  expect real_reading("channels a\n{line}", "") == :wrong_cues(2)
+  expect real_reading(good_cues, line) == :wrong_timeline(1)
+}

@@ -13,12 +13,20 @@ data Statement { line: Int, words: List<Text> }
 
 fn is_unseen(char: Char) -> Bool { unicode.is_default_ignorable(char) or char.is_space() }
 
+fn is_indentation(char: Char) -> Bool {
+  is_unseen(char) and Int(char) is not 11 | 0x85 | 0x2028..=0x2029
+}
+
 // `@` and `->` are words of their own, with or without spaces around them.
 fn statements(file: Str) -> List<Statement> {
   var found = List<Statement>(), line = 0
-  unmarked = file.trim_prefix("\u{feff}").trim_prefix("\u{feff}")  // An editor may add a second.
-  for whole in unmarked.split('\n') {
+  for indented in file.split('\n') {
     line += 1
+    var whole = ""
+    for char in indented.chars {
+      if not (whole.is_empty() and is_indentation(char)) { whole.push_char(char) }
+    }
+
     if whole.trim().chars.any(char => Int(char) is 0 | 11..=13 | 0x85 | 0x2028..=0x2029) {
       fail Refused { line }
     }
