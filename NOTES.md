@@ -4,6 +4,10 @@
 - **What should `--channels` do with a channel that its list gives twice,** as in `1-6,3` or `7,7-7`?
   The ticket asks for each item's columns in turn, which would repeat a name and break rule 10. It
   doesn't make that a wrong option, either. So the channel has one column, where it first comes.
+- **Is a form feed or a CR a mistake if only invisible characters, such as U+200F, come before it on its
+  line?** The ticket keeps "the line breaks that are mistakes today", and this was one. But a line may
+  begin with either, and invisible characters before it must never get a good file refused (rule 16).
+  So it's ignored, as it is after a space.
 
 ## Rules that must always hold
 1. **No jump.** Whichever times a channel gets, its old fade runs on until its own delay ends, and it
@@ -28,6 +32,8 @@
 13. **A chosen channel's column has its name, and exactly the levels that it has in the full sheet.**
 14. **Choosing channels never changes which frames are printed.**
 15. **A file that has a zero byte, or a name that has an invisible character, never gives a sheet.**
+16. **Invisible characters at the start of a line, other than line breaks, never change a sheet or get a
+    good file refused.**
 
 ## Other rules
 - Firing a cue again, even while it's running, starts its whole fade afresh from the current levels.
@@ -48,7 +54,7 @@
 - It's a mistake to repeat the name of a channel, a cue or a submaster, to give a channel two levels
   in one cue or submaster, or to give it two curves of its own.
 - It's a mistake to break a line with a CR alone, a vertical tab, a form feed, or Unicode's next-line,
-  line or paragraph separator. A form feed at the start or the end of a line is ignored.
+  line or paragraph separator. A form feed or a CR in a line's indentation, or at its end, is ignored.
 - Words are separated by spaces and tabs. A no-break or other Unicode space will do after a comment's
   `#`, but just before the `#` it's part of a word, and so a mistake.
 - Only the first mistake that's found is reported. The cue file is read before the timeline. A file's

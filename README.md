@@ -103,8 +103,11 @@ can't run backward.
 - Any other range, such as `3-lamp`, is the channels that were declared from the first through the last.
 
 A level is 0 to 65535, or a percentage: **`50` is nearly dark, and `50%` is half.** Times and
-percentages have up to three decimal places, and a time is at most 10^12 seconds. Indentation doesn't
-matter, and lines end with LF or CR LF.
+percentages have up to three decimal places, and a time is at most 10^12 seconds.
+
+In both files, lines end with LF or CR LF. Invisible characters at the start of a line, such as a direction
+mark or a byte-order mark, are indentation, which is ignored. A line that has nothing else is blank.
+A vertical tab, or Unicode's next-line, line or paragraph separator, is a mistake even there.
 
 In both files, a line whose first visible character is `#` is a comment. After other words, a comment
 begins with a `#` that stands alone, with white space before it, and white space or the line's end after
@@ -228,7 +231,7 @@ Only tested:
   The readers are compared with separate plain ones on a pair of files that's damaged by single slips at
   every character, word and line, and by generated mixes of those. Ranges are also tried among channels
   that are declared in generated orders, the rule for `#` on every short line from a small alphabet, and
-  loops on every way to link five cues.
+  loops on every way to link five cues. Every invisible character is tried as indentation, and in names.
 - **Reading the list of channels,** and refusing it at its first wrong item. It's compared with a plain
   model, on generated lists and orders of declaration.
 - **The command itself:** reading the other options, printing the header and the rows, the messages and

@@ -14,8 +14,13 @@ pub fn is_invisible(char: Char) -> Bool { char.is_space() or unicode.is_default_
 
 // Unicode's line breaks, apart from LF. An editor may show any of them as the end of a line, but a
 // comment would run on past it, and hide a cue.
-fn has_other_line_break(line: Str) -> Bool {
-  line.chars.any(char => char is '\u{b}' | '\u{c}' | '\r' | '\u{85}' | '\u{2028}' | '\u{2029}')
+fn is_other_line_break(char: Char) -> Bool {
+  char is '\u{b}' | '\u{c}' | '\r' | '\u{85}' | '\u{2028}' | '\u{2029}'
+}
+
+// Of those line breaks, a form feed and a CR are allowed at either end of a line.
+fn is_indentation(char: Char) -> Bool {
+  char is '\u{c}' | '\r' or (is_invisible(char) and not is_other_line_break(char))
 }
 
 // Whether a '#' between these two parts of a line is a word by itself.
@@ -34,24 +39,25 @@ proof fn zero_is_in_a_line(file: [u8]) {
 }
 
 pub fn lines(file: Str) -> List<Line> {
-  claim if succeeds { not file.has(0) } by { zero_is_in_a_line(file.trim_prefix("\u{feff}")) }
+  claim if succeeds { not file.has(0) } by { zero_is_in_a_line(file) }
 
   var found = List<Line>()
-  for index, whole in file.trim_prefix("\u{feff}").lines() {
+  for index, indented in file.lines() {
     // A crash can turn the rest of a file into zeros, which a comment would hide.
-    if whole.has(0) {
+    if indented.has(0) {
       fail Mistake {
         line: index + 1,
         message: "the line has a zero byte (U+0000), so the file may be damaged",
       }
     }
 
-    if has_other_line_break(whole.trim()) {
+    (_, whole) = unicode.split_prefix_where(indented, is_indentation)
+    if whole.trim().chars.any(is_other_line_break) {
       fail Mistake { line: index + 1, message: "lines must end with LF or CR LF" }
     }
 
     (text, comment) = whole.cut('#')
-    if text.is_blank() { continue }
+    if text.is_empty() { continue }
     line = Line { number: index + 1, text }
 
     // In `cue LX#1 fade 3` or `cue LX #1 fade 3`, a comment would take the fade with it.
