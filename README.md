@@ -241,8 +241,15 @@ Only tested:
 
 The tests also compare the output with a slow, separate model: whole sheets of short generated shows,
 and parts of shows that last up to thousands of years, at any frame rate. A script plays a three-hour
-show of 512 channels, which takes about 10 seconds and 50 MB. `--channels` makes the sheet smaller, but
-not much quicker, since every channel is still worked out. Memory grows with the number of levels that
-the cues store: 1,000 cues that each set 16,384 channels take about 1.4 GB. It also grows with the
-firings, follow-ons included, and with the number of different times in each cue that's fired, even past
-`--to`: 10,000 firings of a cue whose 512 channels each have their own split delay take 1.6 GB.
+show of 512 channels, which takes about 10 seconds and 50 MB. Another has a limit on the time for one
+channel of a big rig. Speed is only tested.
+
+## Time and memory
+Each frame works out only the chosen channels, and the submasters that have them. One channel of 16,384 in
+a three-hour fade takes about a tenth of a second. A firing still takes over all of its cue's channels,
+chosen or not.
+
+Memory grows with the number of levels that the cues and submasters store: 1,000 cues that each set 16,384
+channels take about 1.4 GB. It also grows with the firings, follow-ons included, and with the number of
+different times in each cue that's fired, even past `--to`: 10,000 firings of a cue whose 512 channels
+each have their own split delay take 1.6 GB.

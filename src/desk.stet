@@ -1,7 +1,8 @@
 // What the lighting desk is doing: the latest fade of each channel, and of each submaster's slider.
+import ./columns { Group, Stored }
 import ./fade { Fade, Ticks }
 import ./level { Level, scale }
-import ./show { Look, Show, Submaster }
+import ./show { Look, Show }
 import ./split { Split, Way }
 import ./timing { FrameRate, Millis, ticks }
 
@@ -103,63 +104,80 @@ pub fn Desk.slide(
   @sliders[submaster] = @sliders[submaster].redirected(now, to, ticks(time, rate))
 }
 
-spec fn contribution(submaster: Submaster, slider: Fade, channel: Size, now: Ticks) -> Level {
-  stored = submaster.look.get(channel) else return 0
-  scale(stored, slider.level_at(now))
+spec fn Desk.position(self, group: Group, now: Ticks) -> Level {
+  @sliders.get(group.submaster)?.level_at(now) else 0
 }
 
-// Whether `level` is the highest of what the cues and these submasters give the channel.
+// Whether none of the stored levels gives the column more than `level`.
+spec fn gives_at_most(levels: [Stored], position: Level, column: Size, level: Level) -> Bool {
+  every stored in levels {
+    if stored.column == column { scale(stored.level, position) <= level }
+  }
+}
+
+spec fn gives(levels: [Stored], position: Level, column: Size, level: Level) -> Bool {
+  any stored in levels {
+    stored.column == column and scale(stored.level, position) == level
+  }
+}
+
+// Whether `level` is the highest of what the cues give the channel, and these groups its column.
 pub spec fn Desk.is_highest(
   self,
   level: Level,
-  submasters: [Submaster],
+  groups: [Group],
   channel: Size,
+  column: Size,
   now: Ticks,
 ) -> Bool {
-  if channel >= @fades.size or submasters.size > @sliders.size { return false }
+  if channel >= @fades.size { return false }
   from_cues = @fades[channel].level_at(now)
-  none_is_higher = from_cues <= level and every i in 0..submasters.size {
-    contribution(submasters[i], @sliders[i], channel, now) <= level
+  none_is_higher = from_cues <= level and every group in groups {
+    gives_at_most(group.levels, @position(group, now), column, level)
   }
 
-  one_is_equal = from_cues == level or any i in 0..submasters.size {
-    contribution(submasters[i], @sliders[i], channel, now) == level
-  }
+  one_is_equal = from_cues == level
+    or any group in groups { gives(group.levels, @position(group, now), column, level) }
 
   none_is_higher and one_is_equal
 }
 
-// Returns the level that each channel asks its dimmer for.
-pub fn Desk.levels(self, submasters: [Submaster], now: Ticks) -> List<Level> {
-  claim result.size == @fades.size
-  claim every channel in 0..result.size { @is_highest(result[channel], submasters, channel, now) }
+// Returns the level that each of these channels asks its dimmer for.
+pub fn Desk.levels(self, channels: [Size], groups: [Group], now: Ticks) -> List<Level> {
+  claim result.size == channels.size
+  claim every column, channel in channels {
+    @is_highest(result[column], groups, channel, column, now)
+  }
 
-  var levels = @fades.map(fade => fade.level_at(now))
-  for i, submaster in submasters {
-    invariant every channel in 0..levels.size {
-      @is_highest(levels[channel], submasters[..i], channel, now)
+  var levels = channels.map(channel => @fades[channel].level_at(now))
+  for i, group in groups {
+    invariant every column, channel in channels {
+      @is_highest(levels[column], groups[..i], channel, column, now)
     }
 
-    position = @sliders[i].level_at(now)
-    if position > 0 { raise(edit levels, submaster.look, position) }
+    position = @sliders[group.submaster].level_at(now)
+    if position > 0 { raise(edit levels, group.levels, position) }
   }
 
   levels
 }
 
-fn raise(edit levels: List<Level>, look: Look, position: Level) {
+fn raise(edit levels: List<Level>, group: [Stored], position: Level) {
   claim levels.size == old levels.size
-  claim every channel in 0..levels.size {
-    levels[channel] == max((old levels)[channel], scale(look.get(channel) else 0, position))
+  claim every column, level in levels {
+    (old levels)[column] <= level
+      and gives_at_most(group, position, column, level)
+      and ((old levels)[column] == level or gives(group, position, column, level))
   }
 
-  for channel, stored in look {
-    invariant every other in 0..levels.size {
-      added = if _rest.has(other) { 0 } else { scale(look.get(other) else 0, position) }
-      levels[other] == max((old levels)[other], added)
+  for i, stored in group {
+    invariant every column, level in levels {
+      (old levels)[column] <= level
+        and gives_at_most(group[..i], position, column, level)
+        and ((old levels)[column] == level or gives(group[..i], position, column, level))
     }
 
-    levels[channel] = max(levels[channel], scale(stored, position))
+    levels[stored.column] = max(levels[stored.column], scale(stored.level, position))
   }
 }
 

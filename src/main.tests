@@ -668,3 +668,18 @@ test "two timelines that each begin with a byte-order mark can be joined" with s
     expect_rows("--fps 1", ["frame,seconds,1", "0,0.000,50", "1,1.000,50", "2,2.000,70"])
   })
 }
+
+test "chosen channels keep their submasters and curves, and wait for the others" with scenarios {
+  cues = "channels 1 2 3\ncue a fade 2\n1 3 @ 20000\n2 @ 100% delay 1/0 fade 3\n"
+    + "sub wash\n2-3 @ 30000\ncurve 3\n0 -> 0\n40000 -> 20000\n100% -> 100%\n"
+  with_files(cues, "0 go a\n1 sub wash @ 100%\n2 sub wash @ 0\n", () => {
+    expect_rows("--fps 1 --channels 3,1,3", [
+      "frame,seconds,3,1",
+      "0,0.000,0,0",
+      "1,1.000,15000,10000",
+      "2,2.000,10000,20000",
+      "3,3.000,10000,20000",
+      "4,4.000,10000,20000",
+    ])
+  })
+}

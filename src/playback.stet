@@ -1,4 +1,5 @@
 // Plays a timeline on a desk, from one change to the next.
+import ./columns { Group }
 import ./desk { Desk, way_in }
 import ./fade { Ticks }
 import ./level { Level }
@@ -12,12 +13,15 @@ pub type Playback {
   pub readonly show: Show,
   pub readonly changes: List<Change>,
   pub readonly rate: FrameRate,
+  pub readonly channels: List<Size>,  // Those whose levels are wanted.
+  groups: List<Group>,
   made: Size = 0,  // How many of the changes the desk has seen.
   desk: Desk,
   // From Desk.ways, for each split delay that's running.
   waiting: Map<FiredPart, List<Way>> = Map(),
 }
   claim in_order(@changes) and @made <= @changes.size
+  claim columns.are_groups(@groups, @show.submasters, @channels)
   claim @desk.fades.size == @show.channels.size and @desk.sliders.size == @show.submasters.size
   claim every channel in 0..@desk.fades.size {
     @desk.fades[channel] == fade_after(@show, @changes[..@made], :channel(channel), @rate)
@@ -34,12 +38,26 @@ pub type Playback {
     }
   }
 
-pub fn Playback.new(take show: Show, timeline: [Event], rate: FrameRate) -> Playback {
+pub fn Playback.new(
+  take show: Show,
+  timeline: [Event],
+  rate: FrameRate,
+  channels: [Size],
+) -> Playback {
+  proved require channels.all_distinct(channel => channel)
+  claim result.channels == channels
   claim identical(result.show, old show) and result.rate == rate and result.made == 0
   claim schedule.is_schedule(result.changes, old show, timeline)
   claim identical(result.changes, schedule.of(old show, timeline))
 
-  Playback { changes: schedule.of(show, timeline), rate, desk: Desk.new(show), show }
+  Playback {
+    changes: schedule.of(show, timeline),
+    rate,
+    channels,
+    groups: columns.groups(show, channels),
+    desk: Desk.new(show),
+    show,
+  }
 }
 
 // Returns the levels of the channels that were going this way.
@@ -57,6 +75,7 @@ fn Playback.advance(edit self, now: Ticks) {
   require @made == 0 or @changes[@made - 1].start * @rate <= now
   claim every i in 0..@changes.size { (i < @made) == (@changes[i].start * @rate <= now) }
   claim identical(@show, old @show) and @changes == old @changes and @rate == old @rate
+  claim @channels == old @channels
 
   while @made < @changes.size and ticks(@changes[@made].start, @rate) <= now {
     change = @changes[@made]
@@ -84,29 +103,25 @@ fn Playback.advance(edit self, now: Ticks) {
   }
 }
 
-// Returns what each channel's dimmer puts out.
+// Returns what each wanted channel's dimmer puts out.
 pub fn Playback.levels_at(edit self, now: Ticks) -> List<Level> {
   claim every i in 0..@changes.size { (i < @made) == (@changes[i].start * @rate <= now) }
   claim identical(@show, old @show) and @changes == old @changes and @rate == old @rate
-  claim result.size == @show.channels.size
-  claim every channel in 0..result.size {
-    any requested: Level {
-      @desk.is_highest(requested, @show.submasters, channel, now)
-        and result[channel] == @show.channels[channel].curve.output(requested)
-    }
-  }
-
-  claim rules.are_outputs(result, @show, @changes, now, @rate)
+  claim @channels == old @channels
+  claim rules.are_outputs(result, @channels, @show, @changes, now, @rate)
 
   @advance(now)
-  requests = @desk.levels(@show.submasters, now)
-  prove every channel in 0..requests.size {
-    requests[channel] == rules.highest(@show, @changes, channel, @show.submasters.size, now, @rate)
+  requests = @desk.levels(@channels, @groups, now)
+  prove every column, channel in @channels {
+    requests[column] == rules.highest(@show, @changes, channel, @show.submasters.size, now, @rate)
   } by {
-    desk_has_highest(self, requests[channel], channel, now)
+    desk_has_highest(self, requests[column], channel, column, now)
   }
 
-  List.filled_by(requests.size, channel => @show.channels[channel].curve.output(requests[channel]))
+  List.filled_by(
+    requests.size,
+    column => @show.channels[@channels[column]].curve.output(requests[column]),
+  )
 }
 
 // Returns when every change that's used has started and everything is at rest. A fade that's
@@ -135,11 +150,18 @@ pub fn Playback.end(take self) -> Ticks {
 }
 
 // The desk and the rules each pick the highest of the same contributions.
-proof fn desk_has_highest(playback: Playback, requested: Level, channel: Size, now: Ticks) {
+proof fn desk_has_highest(
+  playback: Playback,
+  requested: Level,
+  channel: Size,
+  column: Size,
+  now: Ticks,
+) {
   spec show = playback.show
 
   require playback.made == rules.started(playback.changes, now, playback.rate)
-  require playback.desk.is_highest(requested, show.submasters, channel, now)
+  require playback.channels.get(column) == channel
+  require playback.desk.is_highest(requested, playback.groups, channel, column, now)
 
   claim requested
     == rules.highest(show, playback.changes, channel, show.submasters.size, now, playback.rate)

@@ -9,11 +9,11 @@ fn cue(delay: Millis, fade: Millis, levels: List<(Size, Level)>) -> Cue {
 }
 
 // Plays a show of two channels, in which a tick is a millisecond.
-fn play(firings: List<(Millis, Cue)>) -> Playback {
+fn play(firings: List<(Millis, Cue)>, wanted: [Size] = [0, 1]) -> Playback {
   channels = ["a", "b"].map(name => Channel { name })
   show = Show { channels, cues: firings.map(((_, fired)) => fired) }
   timeline = List.filled_by(firings.size, i => Event { at: firings[i].0, action: :go(i) })
-  Playback.new(show, timeline, 1)
+  Playback.new(show, timeline, 1, wanted)
 }
 
 test "the old fade runs on through the new cue's delay, and on the channels that it leaves" {
@@ -52,4 +52,10 @@ test "a show ends when the fades that weren't interrupted have landed" {
   expect play([(5, cue(2, 9, []))]).end() == 7
   expect play([(0, cue(0, 900, [(0, 9)])), (10, cue(5, 5, [(0, 0)]))]).end() == 20
   expect play([(0, cue(0, 900, [(0, 9)])), (10, cue(5, 5, [(1, 0)]))]).end() == 900
+}
+
+test "only the wanted channels have levels, in the order that they're given" {
+  firings: List<(Millis, Cue)> = [(0, cue(0, 0, [(0, 5), (1, 7)]))]
+  var both = play(firings, [1, 0]), one = play(firings, [1])
+  expect both.levels_at(0) == [7, 5] and one.levels_at(0) == [7]
 }

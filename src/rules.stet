@@ -144,17 +144,19 @@ pub spec fn highest(
   )
 }
 
-// Whether these are the levels that the dimmers put out.
+// Whether these are the levels that these channels' dimmers put out.
 pub spec fn are_outputs(
   levels: [Level],
+  channels: [Size],
   show: Show,
   changes: [Change],
   now: Ticks,
   rate: FrameRate,
 ) -> Bool {
-  levels.size == show.channels.size and every channel in 0..levels.size {
+  levels.size == channels.size and every column, channel in channels {
     requested = highest(show, changes, channel, show.submasters.size, now, rate)
-    levels[channel] == show.channels[channel].curve.output(requested)
+    channel < show.channels.size
+      and levels[column] == show.channels[channel].curve.output(requested)
   }
 }
 
@@ -226,12 +228,13 @@ pub proof fn stays_over(
   end: Ticks,
   later: Ticks,
   rate: FrameRate,
+  channels: [Size],
   at_end: [Level],
   at_later: [Level],
 ) {
   require is_over(show, changes, end, rate), end <= later
-  require are_outputs(at_end, show, changes, end, rate)
-  require are_outputs(at_later, show, changes, later, rate)
+  require are_outputs(at_end, channels, show, changes, end, rate)
+  require are_outputs(at_later, channels, show, changes, later, rate)
   claim at_end == at_later
 
   prove every submaster in 0..show.submasters.size {
@@ -240,7 +243,8 @@ pub proof fn stays_over(
     level_stays(show, changes, :slider(submaster), end, later, rate)
   }
 
-  prove every channel in 0..show.channels.size { at_end[channel] == at_later[channel] } by {
+  prove every column, channel in channels { at_end[column] == at_later[column] } by {
+    prove channel < show.channels.size
     level_stays(show, changes, :channel(channel), end, later, rate)
     highest_stays(show, changes, channel, show.submasters.size, end, later, rate)
   }

@@ -32,7 +32,7 @@ fn Frames.ends(self, show: Show, timeline: [Event]) -> (Size, Size) {
   }
 
   start = ticks(@from, @rate)
-  end = @to.map(time => ticks(time, @rate)) else Playback.new(show, timeline, @rate).end()
+  end = @to.map(time => ticks(time, @rate)) else Playback.new(show, timeline, @rate, []).end()
   (first_frame_from(start), first_frame_from(max(start, end)))
 }
 
@@ -70,8 +70,10 @@ pub fn write<E>(
   channels: [Size],
   add: fn([u8]) fails E,
 ) {
+  proved require channels.all_distinct(channel => channel)
+
   // There's a row for each frame from the first to the last, in order, whatever the channels.
-  claim before row(frame, rate, _, _) {
+  claim before row(frame, rate, _) {
     rate == frames.rate and frame == frames.ends(show, timeline).0 + row.calls.size
   }
 
@@ -79,21 +81,20 @@ pub fn write<E>(
     row.calls.size == frames.ends(show, timeline).1 - frames.ends(show, timeline).0 + 1
   }
 
-  // Each has the levels that the rules give for its exact time.
-  claim before row(frame, rate, levels, _) {
-    rules.are_outputs(levels, show, schedule.of(show, timeline), frame * 1000, rate)
+  // Each has the levels that the rules give these channels at its exact time.
+  claim before row(frame, rate, levels) {
+    rules.are_outputs(levels, channels, show, schedule.of(show, timeline), frame * 1000, rate)
   }
 
-  // The header and the rows have the same channels.
+  // The header has the same channels.
   claim before column_names(named, columns) { identical(named, show) and columns == channels }
-  claim before row(_, _, _, columns) { columns == channels }
 
   (first, last) = frames.ends(show, timeline)
   add("{column_names(show, channels).join(",")}\n")
 
-  var playback = Playback.new(show, timeline, frames.rate)
+  var playback = Playback.new(show, timeline, frames.rate, channels)
   for frame in first..last + 1 {
-    add(row(frame, frames.rate, playback.levels_at(frame_ticks(frame)), channels))
+    add(row(frame, frames.rate, playback.levels_at(frame_ticks(frame))))
   }
 }
 
@@ -107,32 +108,24 @@ spec fn label(frame: Size, rate: FrameRate) -> [u8] {
     + zero_padded(millis % 1000, 3)
 }
 
-spec fn cells(levels: [Level], channels: [Size]) -> [u8] {
-  channels.flat_map(channel => if levels.get(channel) is some(level) {
-    [','] + signed_decimal(level)
-  } else {
-    []
-  })
-}
+spec fn cells(levels: [Level]) -> [u8] { levels.flat_map(level => [','] + signed_decimal(level)) }
 
-// `levels` has every channel of the show.
-fn row(frame: Size, rate: FrameRate, levels: [Level], channels: [Size]) -> List<u8> {
-  claim result == label(frame, rate) + cells(levels, channels) + ['\n']
+fn row(frame: Size, rate: FrameRate, levels: [Level]) -> List<u8> {
+  claim result == label(frame, rate) + cells(levels) + ['\n']
 
   millis = frame % rate * 1000 / rate
   prove frame * 1000 / rate == frame / rate * 1000 + millis and 0 <= millis < 1000
 
   var bytes = "{frame},{frame / rate}.{millis.zero_pad(3)}".into_bytes()
-  for i, channel in channels {
-    invariant bytes == label(frame, rate) + cells(levels, channels[..i])
+  for i, level in levels {
+    invariant bytes == label(frame, rate) + cells(levels[..i])
 
     bytes.push(',')
-    bytes.extend_number(levels[channel], 10)
+    bytes.extend_number(level, 10)
   }
 
   bytes.push('\n')
   bytes
 }
 
-expect row(89, 44, [0, 65_535], [0, 1]) == "89,2.022,0,65535\n".bytes
-expect row(89, 44, [5, 6, 7], [2, 0]) == "89,2.022,7,5\n".bytes
+expect row(89, 44, [0, 65_535]) == "89,2.022,0,65535\n".bytes
