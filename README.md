@@ -250,6 +250,6 @@ a three-hour fade takes about a tenth of a second. A firing still takes over all
 chosen or not.
 
 Memory grows with the number of levels that the cues and submasters store: 1,000 cues that each set 16,384
-channels take about 1.4 GB. It also grows with the firings, follow-ons included, and with the number of
+channels take about 0.8 GB. It also grows with the firings, follow-ons included, and with the number of
 different times in each cue that's fired, even past `--to`: 10,000 firings of a cue whose 512 channels
 each have their own split delay take 1.6 GB.

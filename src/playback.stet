@@ -10,7 +10,7 @@ import ./split { Way }
 import ./timing { FrameRate, ticks }
 
 pub type Playback {
-  pub readonly show: Show,
+  pub readonly show: read Show,
   pub readonly changes: List<Change>,
   pub readonly rate: FrameRate,
   pub readonly channels: List<Size>,  // Those whose levels are wanted.
@@ -38,17 +38,13 @@ pub type Playback {
     }
   }
 
-pub fn Playback.new(
-  take show: Show,
-  timeline: [Event],
-  rate: FrameRate,
-  channels: [Size],
-) -> Playback {
+pub fn Playback.new(show: Show, timeline: [Event], rate: FrameRate, channels: [Size]) -> Playback {
+  from show
   proved require channels.all_distinct(channel => channel)
   claim result.channels == channels
-  claim identical(result.show, old show) and result.rate == rate and result.made == 0
-  claim schedule.is_schedule(result.changes, old show, timeline)
-  claim identical(result.changes, schedule.of(old show, timeline))
+  claim identical(result.show, show) and result.rate == rate and result.made == 0
+  claim schedule.is_schedule(result.changes, show, timeline)
+  claim identical(result.changes, schedule.of(show, timeline))
 
   Playback {
     changes: schedule.of(show, timeline),
