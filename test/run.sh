@@ -37,4 +37,7 @@ expect_text out usage
 if [ -c /dev/full ]; then
   expect_exit 3 sh -c '"$0" cues timeline > /dev/full' "$PROGRAM"
   expect_text err 'the output is incomplete'
+
+  expect_exit 3 sh -c '"$0" --help > /dev/full' "$PROGRAM"
+  expect_text err 'the output is incomplete'
 fi
