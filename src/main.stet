@@ -55,6 +55,10 @@ fn mistake_in(file: cli.File, mistake: Mistake) -> Failure {
   :mistake("{file.text()}:{mistake.line}: {mistake.message}")
 }
 
+fn lost_output(error: io.Error) -> Failure {
+  :write_failed("the output is incomplete: {error.text()}")
+}
+
 fn run(options: Options) {
   // Nothing is printed until both files have been read without a mistake.
   claim before io.with_stdout(_) { cue_file.parse returned _ and timeline_file.parse returned _ }
@@ -113,7 +117,7 @@ fn run(options: Options) {
   }
 
   io.with_stdout(add => sheet.write(show, timeline, frames, channels, add)) catch e {
-    fail Failure.write_failed("the output is incomplete: {e.text()}")
+    fail lost_output(e)
   }
 }
 
@@ -122,15 +126,29 @@ fn report_error(exit_code: u8, message: Str) -> u8 {
   io.report(exit_code, "cuefade: {system.unquoted_line(message)}")
 }
 
-fn main() -> u8 {
-  options = cli.read<Options>("cuefade") catch e { return cli.report(e) }
-  run(options) catch failure {
-    return match failure {
-      :mistake(message) => report_error(1, message)
-      :wrong_option(message) | :read_failed(message) => report_error(2, message)
-      :write_failed(message) => report_error(3, message)
-    }
+fn Failure.report(self) -> u8 {
+  match self {
+    :mistake(message) => report_error(1, message)
+    :wrong_option(message) | :read_failed(message) => report_error(2, message)
+    :write_failed(message) => report_error(3, message)
   }
+}
+
+// The library's own way to print the help can't report that it was lost.
+fn print_help(lines: [LogLine]) -> u8 {
+  io.with_stdout(add => for line in lines { add("{line}\n") }) catch e {
+    return lost_output(e).report()
+  }
+
+  0
+}
+
+fn main() -> u8 {
+  options = cli.read<Options>("cuefade", prints_help: false) catch e {
+    return if e.reason is :help { print_help(e.help) } else { cli.report(e) }
+  }
+
+  run(options) catch failure { return failure.report() }
 
   0
 }
