@@ -1,9 +1,6 @@
 # Notes
 
 ## Open question
-- **What should `--channels` do with a channel that its list gives twice,** as in `1-6,3` or `7,7-7`?
-  The ticket asks for each item's columns in turn, which would repeat a name and break rule 10. It
-  doesn't make that a wrong option, either. So the channel has one column, where it first comes.
 - **Is a form feed or a CR a mistake if only invisible characters, such as U+200F, come before it on its
   line?** The ticket keeps "the line breaks that are mistakes today", and this was one. But a line may
   begin with either, and invisible characters before it must never get a good file refused (rule 16).
@@ -34,6 +31,8 @@
 15. **A file that has a zero byte, or a name that has an invisible character, never gives a sheet.**
 16. **Invisible characters at the start of a line, other than line breaks, never change a sheet or get a
     good file refused.**
+17. **Every show that was accepted before, and still is, gives the same sheet,** with or without
+    `--channels`.
 
 ## Other rules
 - Firing a cue again, even while it's running, starts its whole fade afresh from the current levels.

@@ -23,13 +23,13 @@ frame,seconds,1,2,3,lamp
 
 | Option | Meaning |
 |-|-|
-| `--fps N` | Frames a second, from 1 to 1000. The default is 44. Frame 0 is at time 0. |
+| `--fps N` | Frames a second: a whole number from 1 to 1000, so not 29.97. The default is 44. Frame 0 is at time 0. |
 | `--from SECONDS` | Start with the first frame at or after this time. The default is 0. |
 | `--to SECONDS` | End with the first frame at or after this time. By default, that's when every cue has been fired, every channel's delay has ended and everything has landed. |
 | `--channels LIST` | Print only these channels, in this order, as in `lamp,1-6,12`. The default is all of them. See [Choosing channels](#choosing-channels). |
 
 It exits with 1 for a mistake in a file, which it reports with the line's number, with 2 for a wrong
-option or a file that can't be read as UTF-8, and with 3 if the output couldn't be written.
+option or a file that can't be read as UTF-8, and with 3 if the sheet or the help couldn't be written.
 
 ## Choosing channels
 ```
@@ -115,6 +115,10 @@ it. A comment may have more `#`s, but any other is a mistake, as in `LX#1`, `LX 
 That can't catch everything: **`cue LX # 1 fade 3` is a cue `LX` and a comment,** so it has no fade.
 
 A zero byte (`U+0000`), as a crash can leave, is a mistake anywhere in either file, even in a comment.
+Two other slips can go unnoticed:
+- **Levels under a commented-out heading go to the heading above,** so comment them out too.
+- **A file that's cut short may be accepted,** since a last line needs no line ending. If `1 @ 100%` loses
+  its `%`, it gives level 100, which is nearly dark.
 
 ## Timing a cue
 ```
@@ -248,6 +252,10 @@ channel of a big rig. Speed is only tested.
 Each frame works out only the chosen channels, and the submasters that have them. One channel of 16,384 in
 a three-hour fade takes about a tenth of a second. A firing still takes over all of its cue's channels,
 chosen or not.
+
+**Split delays, and submasters that are up, cost time in a big show.** A big cue that's fired often can
+take over ten times as long with a split delay. A submaster that's up costs time in every frame for each
+of its channels that's printed, even while its slider is at rest.
 
 Memory grows with the number of levels that the cues and submasters store: 1,000 cues that each set 16,384
 channels take about 0.8 GB. It also grows with the firings, follow-ons included, and with the number of
