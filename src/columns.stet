@@ -50,11 +50,7 @@ fn index(show: Show, channels: [Size]) -> List<Size?> {
   claim is_index(result, channels)
 
   var columns: List<Size?> = List.filled(show.channels.size, none)
-  for column, channel in channels {
-    invariant is_index(columns, channels[..column])
-
-    columns[channel] = column
-  }
+  for column, channel in channels { columns[channel] = column }
 
   columns
 }
@@ -81,9 +77,9 @@ pub fn groups(show: Show, channels: [Size]) -> List<Group> {
   columns = index(show, channels)
   var found = List<Group>()
   for i, submaster in show.submasters {
-    invariant are_groups(found, show.submasters[..i], channels)
-
     levels = stored_levels(submaster.look, columns)
+
+    // The index goes both ways, so these are the look's levels for just the printed channels.
     prove are_stored(levels, submaster.look, channels)
     if not levels.is_empty() { found.push(Group { submaster: i, levels }) }
   }

@@ -170,13 +170,7 @@ fn raise(edit levels: List<Level>, group: [Stored], position: Level) {
       and ((old levels)[column] == level or gives(group, position, column, level))
   }
 
-  for i, stored in group {
-    invariant every column, level in levels {
-      (old levels)[column] <= level
-        and gives_at_most(group[..i], position, column, level)
-        and ((old levels)[column] == level or gives(group[..i], position, column, level))
-    }
-
+  for stored in group {
     levels[stored.column] = max(levels[stored.column], scale(stored.level, position))
   }
 }
