@@ -19,8 +19,8 @@ fn expect_rows(arguments: Str, rows: [Str]) {
     == CommandResult { stdout: rows.join("\n") + "\n" }
 }
 
-fn expect_mistake(message: Str) {
-  expect run_command("cues timeline")
+fn expect_mistake(message: Str, arguments: Str = "") {
+  expect run_command("cues timeline {arguments}")
     == CommandResult { exit_code: 1, stderr: "cuefade: {message}\n" }
 }
 
@@ -163,35 +163,23 @@ test "an empty timeline gives one dark frame" with scenarios {
 
 test "a mistake is reported with its file and line, and no frames are printed" with scenarios {
   with_files(overlapping_cues, "0 go up\n9 go out", () => {
-    expect run_command("cues timeline") == CommandResult {
-      exit_code: 1,
-      stderr: "cuefade: timeline:2: the cue file has no cue 'out'\n",
-    }
+    expect_mistake("timeline:2: the cue file has no cue 'out'")
 
     write_file("cues", "channels 1\ncue up\n2 @ 0")
-    expect run_command("cues timeline") == CommandResult {
-      exit_code: 1,
-      stderr: "cuefade: cues:3: no channel '2' is declared above\n",
-    }
+    expect_mistake("cues:3: no channel '2' is declared above")
   })
 }
 
 test "a timeline whose lines end with CR alone isn't taken for one long comment" with scenarios {
   with_files(overlapping_cues, "# Act one.\r0 go up\r", () => {
-    expect run_command("cues timeline") == CommandResult {
-      exit_code: 1,
-      stderr: "cuefade: timeline:1: lines must end with LF or CR LF\n",
-    }
+    expect_mistake("timeline:1: lines must end with LF or CR LF")
   })
 }
 
 test "a firing isn't lost in a comment that ends with a word processor's line break"
     with scenarios {
   with_files(overlapping_cues, "# Act one.\u{b}0 go up\n", () => {
-    expect run_command("cues timeline") == CommandResult {
-      exit_code: 1,
-      stderr: "cuefade: timeline:1: lines must end with LF or CR LF\n",
-    }
+    expect_mistake("timeline:1: lines must end with LF or CR LF")
   })
 }
 
@@ -609,19 +597,12 @@ test "a wrong list exits with 2, and quotes its first wrong item" with scenarios
 }
 
 test "a mistake in either file is reported before a wrong list" with scenarios {
-  command =
-    "cues timeline " + each("--channels 1,moon", "--channels=", "--channels -lamp", "--channels 1")
+  arguments = each("--channels 1,moon", "--channels=", "--channels -lamp", "--channels 1")
   with_files(lamp_cues, "0 go up\n1 go down\n", () => {
-    expect run_command(command) == CommandResult {
-      exit_code: 1,
-      stderr: "cuefade: timeline:2: the cue file has no cue 'down'\n",
-    }
+    expect_mistake("timeline:2: the cue file has no cue 'down'", arguments)
 
     write_file("cues", "{lamp_cues}2 @ 0")
-    expect run_command(command) == CommandResult {
-      exit_code: 1,
-      stderr: "cuefade: cues:4: channel '2' already has a level here\n",
-    }
+    expect_mistake("cues:4: channel '2' already has a level here", arguments)
   })
 }
 
