@@ -1,7 +1,8 @@
-// These tests run the real main on a simulated machine.
+// These tests run the real main on a simulated machine. Here are README.md's examples, the exit
+// codes, and the helpers for end_to_end/, which has a file for each of the other topics.
 import server/scenarios { CommandResult, run_command, start_command, write_file }
 
-const overlapping_cues = """
+pub const overlapping_cues = """
   channels 1 2
   cue up fade 2
     1-2 @ 4000
@@ -10,16 +11,16 @@ const overlapping_cues = """
   """
 
 // Runs a test's commands on a machine that has the files `cues` and `timeline`.
-fn with_files(cues: Str, timeline: Str, scene: fn()) {
+pub fn with_files(cues: Str, timeline: Str, scene: fn()) {
   scenarios.run(main, autostart: false, files: [("cues", cues), ("timeline", timeline)], scene)
 }
 
-fn expect_rows(arguments: Str, rows: [Str]) {
+pub fn expect_rows(arguments: Str, rows: [Str]) {
   expect run_command("cues timeline {arguments}")
     == CommandResult { stdout: rows.join("\n") + "\n" }
 }
 
-fn expect_mistake(message: Str, arguments: Str = "") {
+pub fn expect_mistake(message: Str, arguments: Str = "") {
   expect run_command("cues timeline {arguments}")
     == CommandResult { exit_code: 1, stderr: "cuefade: {message}\n" }
 }
@@ -42,123 +43,6 @@ test "README.md's example of split times, a channel's own time and follow-ons" w
   with_files(dusk_cues.utf8_lossy(), dusk_timeline.utf8_lossy(), () => {
     expect run_command("cues timeline --fps 1") == CommandResult { stdout: dusk_sheet.utf8_lossy() }
   })
-}
-
-test "a cue takes over between two frames" with scenarios {
-  with_files(overlapping_cues, "0 go up\n0.5 go down", () => {
-    expect_rows("--fps 2", [
-      "frame,seconds,1,2",
-      "0,0.000,0,0",
-      "1,0.500,1000,1000",
-      "2,1.000,750,2000",
-      "3,1.500,0,3000",
-      "4,2.000,0,4000",
-    ])
-  })
-}
-
-test "a cue in its delay survives a later cue" with scenarios {
-  cues = "channels a\ncue late delay 2\na @ 900\ncue out\na @ 0"
-  with_files(cues, "0 go late\n1 go out", () => {
-    expect_rows("--fps 1", ["frame,seconds,a", "0,0.000,0", "1,1.000,0", "2,2.000,900"])
-  })
-}
-
-test "two simultaneous cues can snap to black and fade up" with scenarios {
-  cues = "channels a\ncue on\na @ 900\ncue black\na @ 0\ncue up fade 2\na @ 600"
-  with_files(cues, "0 go on\n1 go black\n1 go up", () => {
-    expect_rows("--fps 1", [
-      "frame,seconds,a",
-      "0,0.000,900",
-      "1,1.000,0",
-      "2,2.000,300",
-      "3,3.000,600",
-    ])
-  })
-}
-
-test "each takeover starts from a whole level, which adds up as README.md says" with scenarios {
-  each_second = List.filled_by(600, second => "{second} go slow\n").join("")
-  each_tenth = List.filled_by(6000, tenth => "{tenth / 10}.{tenth % 10} go slow\n").join("")
-  with_files("channels a\ncue slow fade 10800\na @ 100%", each_second, () => {
-    expect_rows("--fps 1 --from 600 --to 600", ["frame,seconds,a", "600,600.000,3123"])
-
-    write_file("timeline", each_tenth)
-    expect_rows("--fps 1 --from 600 --to 600", ["frame,seconds,a", "600,600.000,0"])
-  })
-}
-
-test "a submaster wins while it's higher, and the cue runs on underneath" with scenarios {
-  cues = "{overlapping_cues}\nsub wash\n1 @ 5000"
-  with_files(cues, "0 go up\n0 sub wash @ 50%\n1 sub wash @ 0 fade 1.5", () => {
-    expect_rows("--fps 2", [
-      "frame,seconds,1,2",
-      "0,0.000,2500,0",
-      "1,0.500,2500,1000",
-      "2,1.000,2500,2000",
-      "3,1.500,3000,3000",
-      "4,2.000,4000,4000",
-      "5,2.500,4000,4000",
-    ])
-  })
-}
-
-test "the curve comes after the highest level is chosen, and takeovers don't see it"
-    with scenarios {
-  cues = "{overlapping_cues}\nsub wash\n1 @ 500\ncurve 1\n0 -> 100%\n100% -> 0"
-  with_files(cues, "0 go up\n0.5 go down\n0 sub wash @ 100%", () => {
-    expect_rows("--fps 2", [
-      "frame,seconds,1,2",
-      "0,0.000,65035,0",
-      "1,0.500,64535,1000",
-      "2,1.000,64785,2000",
-      "3,1.500,65035,3000",
-      "4,2.000,65035,4000",
-    ])
-  })
-}
-
-test "the last frame is the first on which everything has landed" with scenarios {
-  with_files("channels a\ncue x fade 0.05\na @ 1100", "0 go x", () => {
-    expect_rows("", ["frame,seconds,a", "0,0.000,0", "1,0.022,500", "2,0.045,1000", "3,0.068,1100"])
-  })
-}
-
-test "--from and --to choose the frames" with scenarios {
-  with_files(overlapping_cues, "0 go up\n0.5 go down", () => {
-    header = "frame,seconds,1,2"
-    expect_rows("--fps 2 --from 0.6 --to 1.5", [header, "2,1.000,750,2000", "3,1.500,0,3000"])
-    expect_rows("--fps 2 --from 2 --to 2.1", [header, "4,2.000,0,4000", "5,2.500,0,4000"])
-    expect_rows("--fps 2 --from 60", [header, "120,60.000,0,4000"])
-    expect_rows("--from 0.022 --to 0.022", [header, "1,0.022,45,45"])
-    expect run_command("cues timeline --from 2 --to 1")
-      == CommandResult { exit_code: 2, stderr: "cuefade: --from is after --to (see --help)\n" }
-    expect run_command("cues timeline --to soon").exit_code == 2
-  })
-}
-
-test "the longest fade lands on its exact frame" with scenarios {
-  with_files("channels a\ncue x fade 1000000000000\na @ 100%", "0 go x", () => {
-    expect_rows("--fps 1000 --from 999999999999.999", [
-      "frame,seconds,a",
-      "999999999999999,999999999999.999,65534",
-      "1000000000000000,1000000000000.000,65535",
-    ])
-  })
-}
-
-test "the latest firing, delay and fade don't overflow together" with scenarios {
-  most = "1000000000000"
-  with_files("channels a\ncue x delay {most} fade {most}\na @ 100%", "{most} go x", () => {
-    expect_rows("--fps 1000 --to 0", ["frame,seconds,a", "0,0.000,0"])
-    process = start_command("cues timeline --fps 1000")
-    process.close_output()
-    expect process.wait_for_exit(1m) == 141
-  })
-}
-
-test "an empty timeline gives one dark frame" with scenarios {
-  with_files(overlapping_cues, "", () => expect_rows("", ["frame,seconds,1,2", "0,0.000,0,0"]))
 }
 
 test "a mistake is reported with its file and line, and no frames are printed" with scenarios {
@@ -305,195 +189,6 @@ test "a reader that goes away ends the tool with 141" with scenarios {
     process = start_command("cues timeline")
     process.close_output()
     expect process.wait_for_exit(1m) == 141
-  })
-}
-
-test "a follow-on ties like a line beneath the firing that caused it" with scenarios {
-  cues = """
-    channels 1 2 3
-    cue glow fade 2
-      2 @ 20000
-    cue strike delay 1 follow 2 flash fade 4
-      1 @ 40000
-    cue flash follow 0 glow
-      2 3 @ 60000
-    cue hold
-      3 @ 5000
-    """
-  with_files(cues, "0 go strike\n2 go hold\n", () => {
-    expect_rows("--fps 1", [
-      "frame,seconds,1,2,3",
-      "0,0.000,0,0,0",
-      "1,1.000,0,0,0",
-      "2,2.000,10000,60000,5000",
-      "3,3.000,20000,40000,5000",
-      "4,4.000,30000,20000,5000",
-      "5,5.000,40000,20000,5000",
-    ])
-  })
-}
-
-test "a loop is refused at its first heading, even if it's never fired" with scenarios {
-  cues = """
-    channels 1
-    cue intro follow 1 off
-    cue on follow 1 off
-      1 @ 100%
-    cue off follow 1 on
-      1 @ 0
-    """
-  with_files(cues, "", () => {
-    expect_mistake("cues:3: the follow-ons from cue 'on' loop back to it")
-  })
-}
-
-test "a follow-on may fire at the latest time, but not after it" with scenarios {
-  cues = """
-    channels 1
-    cue a follow 1 b
-    cue b follow 1 c
-    cue c
-      1 @ 100%
-    """
-  with_files(cues, "999999999998 go a\n999999999998.001 go a\n", () => {
-    expect_mistake("timeline:2: the follow-on 'c' would fire after 1000000000000 seconds")
-  })
-}
-
-test "a level's own time replaces both halves of the cue's" with scenarios {
-  cues = """
-    channels 1 2 3 lamp
-    cue enter delay 1 fade 4/30
-      1 @ 40000
-      2-3 @ 10000 fade 2/20 delay 0.5
-      lamp @ 100% fade 0
-    """
-  with_files(cues, "0 go enter\n", () => {
-    expect_rows("--fps 1", [
-      "frame,seconds,1,2,3,lamp",
-      "0,0.000,0,0,0,0",
-      "1,1.000,0,2500,2500,65535",
-      "2,2.000,10000,7500,7500,65535",
-      "3,3.000,20000,10000,10000,65535",
-      "4,4.000,30000,10000,10000,65535",
-      "5,5.000,40000,10000,10000,65535",
-    ])
-  })
-}
-
-test "a submaster's stored level can't have a time" with scenarios {
-  cues = """
-    channels 1
-    cue up
-      1 @ 100% fade 2/3
-    sub wash
-      1 @ 50% fade 2
-    """
-  with_files(cues, "0 go up\n", () => {
-    expect_mistake("cues:5: a submaster's level can't have a time")
-  })
-}
-
-test "a crossfade has its own delay and fade each way" with scenarios {
-  cues = """
-    channels day night
-    cue day
-      day @ 60000
-    cue night delay 0/1 fade 2/4
-      day @ 0
-      night @ 40000
-    """
-  with_files(cues, "0 go day\n1 go night\n", () => {
-    expect_rows("--fps 1", [
-      "frame,seconds,day,night",
-      "0,0.000,60000,0",
-      "1,1.000,60000,0",
-      "2,2.000,60000,20000",
-      "3,3.000,45000,40000",
-      "4,4.000,30000,40000",
-      "5,5.000,15000,40000",
-      "6,6.000,0,40000",
-    ])
-  })
-}
-
-test "the delay is chosen at the firing and the fade as it ends, under any submaster"
-    with scenarios {
-  cues = """
-    channels 1 2 3
-    cue sunrise fade 6
-      1 @ 60000
-    cue cloud fade 4/2 delay 2/9
-      1 @ 20000
-      2 @ 8000
-      3 @ 0
-    sub flash
-      2 @ 50000
-    """
-  with_files(cues, "0 go sunrise\n0 sub flash @ 100%\n1 go cloud\n4 sub flash @ 0\n", () => {
-    expect_rows("--fps 1", [
-      "frame,seconds,1,2,3",
-      "0,0.000,0,50000,0",
-      "1,1.000,10000,50000,0",
-      "2,2.000,20000,50000,0",
-      "3,3.000,30000,50000,0",
-      "4,4.000,25000,2000,0",
-      "5,5.000,20000,4000,0",
-      "6,6.000,20000,6000,0",
-      "7,7.000,20000,8000,0",
-    ])
-  })
-}
-
-test "times are chosen after the takeovers that come first at the same moment" with scenarios {
-  cues = """
-    channels 1 2
-    cue flash
-      1 @ 60000
-      2 @ 30000 delay 3
-    cue settle delay 0/2 fade 1/2
-      1 @ 20000
-      2 @ 10000
-    cue last fade 5/2
-      2 @ 20000
-    """
-  with_files(cues, "3 go last\n0 go flash\n0 go settle\n", () => {
-    expect_rows("--fps 1", [
-      "frame,seconds,1,2",
-      "0,0.000,60000,0",
-      "1,1.000,60000,10000",
-      "2,2.000,60000,10000",
-      "3,3.000,40000,30000",
-      "4,4.000,20000,25000",
-      "5,5.000,20000,20000",
-    ])
-  })
-}
-
-test "a later line at the same moment doesn't change the delay, but does change the fade"
-    with scenarios {
-  cues = "channels a\ncue half delay 1/9 fade 9/2\na @ 400\ncue on\na @ 800"
-  with_files(cues, "0 go half\n0 go on", () => {
-    expect_rows("--fps 1", [
-      "frame,seconds,a", "0,0.000,800", "1,1.000,800", "2,2.000,600", "3,3.000,400",
-    ])
-  })
-}
-
-test "two firings of a cue that wait together each keep their own delay" with scenarios {
-  cues = "channels a\ncue half delay 4/1\na @ 400\ncue on\na @ 800"
-  with_files(cues, "0 go half\n1 go on\n1 go half\n3 go on", () => {
-    expect_rows("--fps 1", [
-      "frame,seconds,a", "0,0.000,0", "1,1.000,800", "2,2.000,400", "3,3.000,800", "4,4.000,400",
-    ])
-  })
-}
-
-test "a cue with no channels lasts through its up delay, and any other through those it uses"
-    with scenarios {
-  cue = each("delay 1/9 fade 9", "delay 1/0", "delay 1/9\na @ 0", "delay 9\na @ 0 delay 1")
-  with_files("channels a\ncue x {cue}", "0 go x", () => {
-    expect_rows("--fps 1", ["frame,seconds,a", "0,0.000,0", "1,1.000,0"])
   })
 }
 
