@@ -73,6 +73,14 @@ test "a missing file or a wrong option exits with 2" with scenarios {
   })
 }
 
+test "a file that isn't UTF-8 exits with 2, even if it has a zero byte" with scenarios {
+  with_files(overlapping_cues, "", () => {
+    write_file("timeline", [0, '\n', 0xff])
+    ended = run_command("cues timeline")
+    expect ended.exit_code == 2 and ended.stdout == ""
+  })
+}
+
 test "a reader that goes away ends the tool with 141" with scenarios {
   with_files(overlapping_cues, "0 go up", () => {
     process = start_command("cues timeline")

@@ -105,6 +105,15 @@ test "a channel that's listed twice has one column, where it first comes" with s
   })
 }
 
+test "the last of two lists is used" with scenarios {
+  cues = "channels 1 2\ncue up fade 2\n  1 @ 100%\nsub up\n  2 @ 50%\n"
+  with_files(cues, "\u{200f}\u{c}0 go up\n1 sub up @ 100%\n", () => {
+    expect_rows("--fps 2 --from 60 --channels 1 --channels 2,1", [
+      "frame,seconds,2,1", "120,60.000,32768,65535",
+    ])
+  })
+}
+
 test "the sheet ends with the whole show, though the chosen channels rest sooner" with scenarios {
   cues = """
     channels sun lamp

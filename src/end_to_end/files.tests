@@ -18,6 +18,18 @@ test "a mistake is reported with its file and line, and no frames are printed" w
   })
 }
 
+test "an unknown word after a level is quoted with it" with scenarios {
+  with_files("channels 1\ncue a\n  1 @ 50% slowly\n", "0 go a\n", () => {
+    expect_mistake("cues:3: '50% slowly' isn't a level: expected 0 to 65535, or 0% to 100%")
+  })
+}
+
+test "an unknown follow-on is reported before a loop, or a mistake in the timeline" with scenarios {
+  with_files("channels 1\ncue a follow 1 a\ncue b follow 1 x\n", "0 go missing\n", () => {
+    expect_mistake("cues:3: there's no cue 'x' to follow this one")
+  })
+}
+
 // Names
 
 test "a channel can't take a fixed column's name" with scenarios {

@@ -2,6 +2,21 @@
 import server/scenarios { CommandResult, run_command, start_command }
 import ../main { expect_rows, overlapping_cues, with_files }
 
+test "there are 44 frames a second by default, with times cut off at the millisecond"
+    with scenarios {
+  with_files("channels a\ncue x fade 0.1\n  a @ 4400\n", "0 go x\n", () => {
+    expect_rows("", [
+      "frame,seconds,a",
+      "0,0.000,0",
+      "1,0.022,1000",
+      "2,0.045,2000",
+      "3,0.068,3000",
+      "4,0.090,4000",
+      "5,0.113,4400",
+    ])
+  })
+}
+
 test "the last frame is the first on which everything has landed" with scenarios {
   with_files("channels a\ncue x fade 0.05\na @ 1100", "0 go x", () => {
     expect_rows("", ["frame,seconds,a", "0,0.000,0", "1,0.022,500", "2,0.045,1000", "3,0.068,1100"])
@@ -17,6 +32,12 @@ test "a cue with no channels lasts through its up delay, and any other through t
   cue = each("delay 1/9 fade 9", "delay 1/0", "delay 1/9\na @ 0", "delay 9\na @ 0 delay 1")
   with_files("channels a\ncue x {cue}", "0 go x", () => {
     expect_rows("--fps 1", ["frame,seconds,a", "0,0.000,0", "1,1.000,0"])
+  })
+}
+
+test "the delay of a cue with no channels counts from its firing" with scenarios {
+  with_files("channels 1\ncue wait delay 2/9 fade 9\n", "1 go wait\n", () => {
+    expect_rows("--fps 1", ["frame,seconds,1", "0,0.000,0", "1,1.000,0", "2,2.000,0", "3,3.000,0"])
   })
 }
 
