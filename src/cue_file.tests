@@ -1,17 +1,9 @@
-import ./split { Split }
+import ./show { simple_cue, times }
 
 // Returns the mistake in a file whose first line declares the channels 1, 2 and 3.
 fn mistake_in(rest: Str) -> Text {
   _ = parse("channels 1 2 3\n{rest}") catch e { return "{e.line}: {e.message}" }
   "no mistake"
-}
-
-fn times(delay: Millis, fade: Millis) -> Times {
-  Times { delay: Split.both(delay), fade: Split.both(fade) }
-}
-
-fn simple_cue(name: Str, timed: Times, look: Look) -> Cue {
-  Cue { name, times: timed, parts: [Part { times: timed, look }] }
 }
 
 test "cues are read with their times and levels" {
@@ -26,11 +18,10 @@ test "cues are read with their times and levels" {
       3 1 @ 0
     """)
   expect show.channels.map(channel => channel.name) == ["1", "2", "3", "cyc"]
-  sunrise: Look = Map.of_pairs([(0, 7), (1, 32_768), (2, 32_768), (3, 32_768)])
   expect show.cues == [
-    simple_cue("1.5", times(250, 3000), sunrise),
+    simple_cue(250, 3000, [(0, 7), (1, 32_768), (2, 32_768), (3, 32_768)], name: "1.5"),
     Cue { name: "empty" },
-    simple_cue("b", times(2000, 1000), Map.of_pairs([(0, 0), (2, 0)])),
+    simple_cue(2000, 1000, [(0, 0), (2, 0)], name: "b"),
   ]
 }
 
@@ -144,7 +135,7 @@ test "a range that covers 7 has 07 too, so neither can be set again" {
 
 test "a submaster holds the levels below it, and may share a cue's name" {
   show = parse("channels 1 2\ncue a\n1 @ 5\nsub a\n1-2 @ 9")
-  expect show.cues == [simple_cue("a", Times {}, Map.of_pairs([(0, 5)]))]
+  expect show.cues == [simple_cue(0, 0, [(0, 5)], name: "a")]
   expect show.submasters == [Submaster { name: "a", look: Map.of_pairs([(0, 9), (1, 9)]) }]
   expect mistake_in("sub a\nsub a") == "3: there's already a submaster 'a'"
 }

@@ -1,12 +1,5 @@
-import ./show { Channel, Cue, Part, Times }
-import ./split { Split }
+import ./show { Channel, Cue, simple_cue }
 import ./timing { Millis }
-
-fn cue(delay: Millis, fade: Millis, levels: List<(Size, Level)>) -> Cue {
-  times = Times { delay: Split.both(delay), fade: Split.both(fade) }
-  if levels.is_empty() { return Cue { name: "", times } }
-  Cue { name: "", times, parts: [Part { times, look: Map.of_pairs(levels) }] }
-}
 
 data Sample { show: Show, timeline: List<Event> }
 
@@ -26,7 +19,8 @@ fn Sample.play(self, wanted: [Size] = [0, 1]) -> Playback {
 }
 
 test "the old fade runs on through the new cue's delay, and on the channels that it leaves" {
-  given = sample([(0, cue(0, 100, [(0, 1000), (1, 1000)])), (20, cue(30, 10, [(0, 0)]))])
+  given =
+    sample([(0, simple_cue(0, 100, [(0, 1000), (1, 1000)])), (20, simple_cue(30, 10, [(0, 0)]))])
   var playback = given.play()
   expect playback.levels_at(20) == [200, 200]
   expect playback.levels_at(50) == [500, 500]
@@ -35,7 +29,7 @@ test "the old fade runs on through the new cue's delay, and on the channels that
 }
 
 test "a cue that's still waiting takes over from one that was fired after it" {
-  given = sample([(0, cue(50, 10, [(0, 0)])), (10, cue(0, 80, [(0, 800)]))])
+  given = sample([(0, simple_cue(50, 10, [(0, 0)])), (10, simple_cue(0, 80, [(0, 800)]))])
   var playback = given.play()
   expect playback.levels_at(50) == [400, 0]
   expect playback.levels_at(55) == [200, 0]
@@ -43,19 +37,19 @@ test "a cue that's still waiting takes over from one that was fired after it" {
 }
 
 test "of cues that start together, the one fired last wins, wherever its line is" {
-  given = sample([(10, cue(0, 0, [(0, 1)])), (0, cue(10, 0, [(0, 2), (1, 2)]))])
+  given = sample([(10, simple_cue(0, 0, [(0, 1)])), (0, simple_cue(10, 0, [(0, 2), (1, 2)]))])
   var playback = given.play()
   expect playback.levels_at(10) == [1, 2]
 }
 
 test "of cues that are fired and start together, the later line wins" {
-  given = sample([(0, cue(0, 0, [(0, 2)])), (0, cue(0, 0, [(0, 1)]))])
+  given = sample([(0, simple_cue(0, 0, [(0, 2)])), (0, simple_cue(0, 0, [(0, 1)]))])
   var playback = given.play()
   expect playback.levels_at(0) == [1, 0]
 }
 
 test "a fade starts from a snap that's fired just before it, at the same moment" {
-  given = sample([(0, cue(0, 0, [(0, 100)])), (0, cue(0, 10, [(0, 0)]))])
+  given = sample([(0, simple_cue(0, 0, [(0, 100)])), (0, simple_cue(0, 10, [(0, 0)]))])
   var playback = given.play()
   expect playback.levels_at(0) == [100, 0]
   expect playback.levels_at(5) == [50, 0]
@@ -63,13 +57,15 @@ test "a fade starts from a snap that's fired just before it, at the same moment"
 
 test "a show ends when the fades that weren't interrupted have landed" {
   expect sample([]).play().end() == 0
-  expect sample([(5, cue(2, 9, []))]).play().end() == 7
-  expect sample([(0, cue(0, 900, [(0, 9)])), (10, cue(5, 5, [(0, 0)]))]).play().end() == 20
-  expect sample([(0, cue(0, 900, [(0, 9)])), (10, cue(5, 5, [(1, 0)]))]).play().end() == 900
+  expect sample([(5, simple_cue(2, 9, []))]).play().end() == 7
+  expect sample([(0, simple_cue(0, 900, [(0, 9)])), (10, simple_cue(5, 5, [(0, 0)]))]).play().end()
+    == 20
+  expect sample([(0, simple_cue(0, 900, [(0, 9)])), (10, simple_cue(5, 5, [(1, 0)]))]).play().end()
+    == 900
 }
 
 test "only the wanted channels have levels, in the order that they're given" {
-  given = sample([(0, cue(0, 0, [(0, 5), (1, 7)]))])
+  given = sample([(0, simple_cue(0, 0, [(0, 5), (1, 7)]))])
   var both = given.play([1, 0]), one = given.play([1])
   expect both.levels_at(0) == [7, 5] and one.levels_at(0) == [7]
 }

@@ -181,13 +181,11 @@ fn Model.sheet(self, first: Int = 0) -> Text {
   }
 }
 
-// The words that end each of three lines.
-type Endings = List<Text>
-
-fn level_lines(levels: Levels, endings: Endings = ["", "", ""]) -> Text {
+// `own_times` has the words that end each channel's line.
+fn level_lines(levels: Levels, own_times: List<Text> = ["", "", ""]) -> Text {
   var text = ""
   for channel, mentioned in levels {
-    if mentioned is some(level) { text.add("c{channel} @ {level}{endings[channel]}\n") }
+    if mentioned is some(level) { text.add("c{channel} @ {level}{own_times[channel]}\n") }
   }
 
   text
@@ -201,12 +199,13 @@ fn Model.clause(self, keyword: Str, given: Times?) -> Text {
   " {keyword} {seconds(@millis(times.up))}{down}"
 }
 
-fn Model.cue_text(self, endings: Endings = ["", "", ""]) -> Text {
+// `follow_ons` has the words that end each cue's heading.
+fn Model.cue_text(self, follow_ons: List<Text> = ["", "", ""]) -> Text {
   var text = "channels c0 c1 c2\n"
   for number, cue in @cues {
     text.add("cue q{number}{@clause("delay", cue.delay)}{@clause("fade", cue.fade)}")
     own_times = cue.own.map(own => @clause("fade", own.fade) + @clause("delay", own.delay))
-    text.add("{endings[number]}\n{level_lines(cue.levels, own_times)}")
+    text.add("{follow_ons[number]}\n{level_lines(cue.levels, own_times)}")
   }
 
   for number, levels in @subs { text.add("sub s{number}\n{level_lines(levels)}") }
@@ -276,11 +275,11 @@ test "follow-ons give the sheet that writing out their firings does" (
   waits: [Time?; 2],
 ) {
   model = long.shortened(rate)
-  var endings: Endings = ["", "", ""], by_hand = model.timeline_text()
+  var follow_ons: List<Text> = ["", "", ""], by_hand = model.timeline_text()
   for link, wait in waits {
     after = wait?.millis else continue
     (cue, next) = ((first + link) % 3, (first + link + 1) % 3)
-    endings[cue] = " follow {seconds(after)} q{next}"
+    follow_ons[cue] = " follow {seconds(after)} q{next}"
     lines = by_hand.lines().map(line => {
       time = line.strip_suffix(" go q{cue}") else return "{line}"
       at = time.replace(".", "").to_int() else panic("the model writes milliseconds")
@@ -291,7 +290,7 @@ test "follow-ons give the sheet that writing out their firings does" (
   }
 
   frames = Frames { rate: model.fps }
-  expect sheet_of(model.cue_text(endings), model.timeline_text(), frames)
+  expect sheet_of(model.cue_text(follow_ons), model.timeline_text(), frames)
     == sheet_of(model.cue_text(), by_hand, frames)
 }
 
