@@ -13,8 +13,38 @@ data Statement { line: Int, words: List<Text> }
 
 fn is_unseen(char: Char) -> Bool { unicode.is_default_ignorable(char) or char.is_space() }
 
-fn is_indentation(char: Char) -> Bool {
-  is_unseen(char) and Int(char) is not 11 | 0x85 | 0x2028..=0x2029
+fn is_control(char: Char) -> Bool { Int(char) is 0..=31 | 127..=159 }
+
+const zero_byte = "\u{0}"
+
+// The line breaks other than LF. Each is a mistake in the middle of a line.
+table Break           | char: Char | may_indent: Bool {
+  vertical_tab        | '\u{b}'    | false
+  form_feed           | '\u{c}'    | true
+  carriage_return     | '\r'       | true
+  next_line           | '\u{85}'   | false
+  line_separator      | '\u{2028}' | false
+  paragraph_separator | '\u{2029}' | false
+}
+
+fn line_break(char: Char) -> Break? { Break.all.first_where(kind => kind.char == char) }
+
+fn is_indentation(char: Char) -> Bool { line_break(char)?.may_indent else is_unseen(char) }
+
+fn without_indentation(line: Str) -> Text {
+  var rest = ""
+  for char in line.chars {
+    if not (rest.is_empty() and is_indentation(char)) { rest.push_char(char) }
+  }
+
+  rest
+}
+
+// Whether the line's first `#` is joined to a word.
+fn has_joined_hash(line: Str) -> Bool {
+  marked = line.words().first_where(word => word.has('#')) else return false
+  chars = marked.char_list()
+  chars[0] != '#' or (chars.size > 1 and not chars[1].is_space())
 }
 
 // `@` and `->` are words of their own, with or without spaces around them.
@@ -22,26 +52,16 @@ fn statements(file: Str) -> List<Statement> {
   var found = List<Statement>(), line = 0
   for indented in file.split('\n') {
     line += 1
-    var whole = ""
-    for char in indented.chars {
-      if not (whole.is_empty() and is_indentation(char)) { whole.push_char(char) }
-    }
-
-    if whole.trim().chars.any(char => Int(char) is 0 | 11..=13 | 0x85 | 0x2028..=0x2029) {
-      fail Refused { line }
-    }
+    whole = without_indentation(indented)
+    if whole.contains(zero_byte) { fail Refused { line } }
+    if whole.trim().chars.any(char => line_break(char) is not none) { fail Refused { line } }
 
     text = whole[..whole.find('#') else whole.size]
-    spaced = text.replace("@", " @ ").replace("->", " -> ")
-    if not text.is_blank() {
-      first_with_hash = whole.words().first_where(word => word.has('#'))
-      if first_with_hash is some(marked) {
-        chars = marked.char_list()
-        if chars[0] != '#' or (chars.size > 1 and not chars[1].is_space()) { fail Refused { line } }
-      }
+    if text.is_blank() { continue }
+    if has_joined_hash(whole) { fail Refused { line } }
 
-      found.push(Statement { line, words: spaced.words().map(word => "{word}") })
-    }
+    spaced = text.replace("@", " @ ").replace("->", " -> ")
+    found.push(Statement { line, words: spaced.words().map(word => "{word}") })
   }
 
   found
@@ -129,10 +149,25 @@ fn Statement.times(self, words: [Text], take times: Times) -> Times {
   times
 }
 
-fn Statement.set_levels(self, edit look: Look, channels: [Size], level: Str) {
+fn Statement.set_levels(self, edit look: Look, channels: [Size], level: Level) {
   for channel in channels {
     @insist(not look.has(channel))
-    look[channel] = @level(level)
+    look[channel] = level
+  }
+}
+
+// Channels with the same times share a part.
+fn Statement.set_cue_levels(
+  self,
+  edit parts: List<Part>,
+  channels: [Size],
+  level: Level,
+  times: Times,
+) {
+  @insist(not parts.any(part => channels.any(channel => part.look.has(channel))))
+  if parts.all(part => part.times != times) { parts.push(Part { times }) }
+  for edit part in parts {
+    if part.times == times { @set_levels(edit part.look, channels, level) }
   }
 }
 
@@ -170,83 +205,125 @@ const name_bytes = ascii_set("abcdefghijklmnopqrstuvwxyzABCDEFGHIJKLMNOPQRSTUVWX
 
 data PlainCurve { heading: Statement, channels: List<Size>, rows: List<Row> = [] }
 
-pub fn read_show(file: Str) -> Show {
-  var show = Show {}, declared = List<Text>(), curves = List<PlainCurve>(), heading = ""
-  var follows = List<PlainFollow>()
-  for said in statements(file) {
-    (words, size) = (said.words, said.words.size)
-    if words.find("@") is some(at) {
-      said.insist(0 < at < size - 1 and heading is "cue" | "sub")
-      channels = said.channels(words[..at], declared)
-      if heading == "cue" {
-        edit cue = show.cues[show.cues.size - 1]
-        said.insist(not cue.parts.any(part => channels.any(channel => part.look.has(channel))))
-        times = said.times(words[at + 2..], cue.times)
-        if cue.parts.all(part => part.times != times) { cue.parts.push(Part { times }) }
-        for edit part in cue.parts {
-          if part.times == times { said.set_levels(edit part.look, channels, words[at + 1]) }
-        }
-      } else {
-        said.insist(at == size - 2)
-        said.set_levels(
-          edit show.submasters[show.submasters.size - 1].look,
-          channels,
-          words[at + 1],
-        )
-      }
-    } else if words.has("->") {
-      said.insist(size == 3 and words[1] == "->" and heading == "curve")
-      row = Row { requested: said.level(words[0]), output: said.level(words[2]) }
-      said.insist(curves[curves.size - 1].rows.all(above => above.requested < row.requested))
-      curves[curves.size - 1].rows.push(row)
-    } else {
-      heading = words[0]
-      if heading is "cue" | "sub" and size > 1 {
-        said.insist(
-          not words[1].chars.any(char => is_unseen(char) or Int(char) is 0..=31 | 127..=159)
-        )
-      }
+// What the lines so far have said.
+data Draft {
+  heading: Text = "",  // The latest heading's keyword.
+  declared: List<Text> = [],
+  cues: List<Cue> = [],
+  follows: List<PlainFollow> = [],
+  submasters: List<Submaster> = [],
+  curves: List<PlainCurve> = [],
+}
 
-      match heading {
-        "channels" if size > 1 => for name in words[1..] {
-          said.insist(name.bytes.all(byte => name_bytes.has(byte)) and not declared.has(name))
-          declared.push(name)
-        }
-        "cue" if size > 1 => {
-          (timed, follow) = said.cut_follow(show.cues.size)
-          if follow is some(found) { follows.push(found) }
-          said.insist(show.cues.all(cue => cue.name != words[1]))
-          show.cues.push(Cue { name: words[1], times: said.times(timed.words[2..], Times {}) })
-        }
-        "sub" if size == 2 => {
-          said.insist(show.submasters.all(submaster => submaster.name != words[1]))
-          show.submasters.push(Submaster { name: words[1] })
-        }
-        "curve" => {
-          channels = said.channels(words[1..], declared)
-          said.insist(
-            curves.all(
-              other => other.channels != channels
-                and not other.channels.any(channel => channels.has(channel))
-            )
-          )
-          curves.push(PlainCurve { heading: said, channels })
-        }
-        else => said.insist(false)
-      }
+pub fn read_show(file: Str) -> Show {
+  var draft = Draft {}
+  for said in statements(file) {
+    if said.words.find("@") is some(at) {
+      draft.read_levels(said, at)
+    } else if said.words.has("->") {
+      draft.read_row(said)
+    } else {
+      draft.read_heading(said)
     }
   }
 
-  if declared.is_empty() { fail Refused { line: 1 } }
-  for table in curves {
-    table.heading.insist(
-      table.rows.first()?.requested == 0 and table.rows.last()?.requested == 65_535
-    )
+  draft.finish()
+}
+
+fn Draft.read_heading(edit self, said: Statement) {
+  @heading = said.words[0]
+  match said.words[0] {
+    "channels" => @read_channels(said)
+    "cue" => @read_cue(said)
+    "sub" => @read_submaster(said)
+    "curve" => @read_curve(said)
+    else => said.insist(false)
+  }
+}
+
+// channels NAME...
+fn Draft.read_channels(edit self, said: Statement) {
+  said.insist(said.words.size > 1)
+  for name in said.words[1..] {
+    said.insist(name.bytes.all(byte => name_bytes.has(byte)))
+    said.insist(name is not "frame" | "seconds")
+    said.insist(not @declared.has(name))
+    @declared.push(name)
+  }
+}
+
+// The NAME in a cue's or a submaster's heading.
+fn Statement.name(self) -> Text {
+  @insist(@words.size > 1)
+  @insist(not @words[1].chars.any(char => is_unseen(char) or is_control(char)))
+  @words[1]
+}
+
+// cue NAME [delay SECONDS] [fade SECONDS] [follow SECONDS NEXT]
+fn Draft.read_cue(edit self, said: Statement) {
+  name = said.name()
+  said.insist(@cues.all(cue => cue.name != name))
+  (timed, follow) = said.cut_follow(@cues.size)
+  if follow is some(found) { @follows.push(found) }
+  @cues.push(Cue { name, times: said.times(timed.words[2..], Times {}) })
+}
+
+// sub NAME
+fn Draft.read_submaster(edit self, said: Statement) {
+  said.insist(said.words.size == 2)
+  name = said.name()
+  said.insist(@submasters.all(submaster => submaster.name != name))
+  @submasters.push(Submaster { name })
+}
+
+// curve CHANNEL...
+fn Draft.read_curve(edit self, said: Statement) {
+  channels = said.channels(said.words[1..], @declared)
+  for other in @curves {
+    said.insist(not (channels.is_empty() and other.channels.is_empty()))
+    said.insist(not other.channels.any(channel => channels.has(channel)))
   }
 
-  link(edit show.cues, follows)
-  show.channels = List.filled_by(declared.size, i => with_curve(declared[i], i, curves))
-  show
+  @curves.push(PlainCurve { heading: said, channels })
+}
+
+// REQUESTED -> OUTPUT
+fn Draft.read_row(edit self, said: Statement) {
+  said.insist(@heading == "curve" and said.words.size == 3 and said.words[1] == "->")
+  row = Row { requested: said.level(said.words[0]), output: said.level(said.words[2]) }
+  edit rows = @curves[@curves.size - 1].rows
+  said.insist(rows.all(above => above.requested < row.requested))
+  rows.push(row)
+}
+
+// CHANNEL... @ LEVEL, which may have times after it under a cue. The `@` is word number `at`.
+fn Draft.read_levels(edit self, said: Statement, at: Size) {
+  said.insist(0 < at < said.words.size - 1)
+  channels = said.channels(said.words[..at], @declared)
+  (level, time_words) = (said.level(said.words[at + 1]), said.words[at + 2..])
+  if @heading == "cue" {
+    edit cue = @cues[@cues.size - 1]
+    said.set_cue_levels(edit cue.parts, channels, level, said.times(time_words, cue.times))
+  } else {
+    said.insist(@heading == "sub" and time_words.is_empty())
+    said.set_levels(edit @submasters[@submasters.size - 1].look, channels, level)
+  }
+}
+
+// Checks what has to wait for the end of the file.
+fn Draft.finish(take self) -> Show {
+  if @declared.is_empty() { fail Refused { line: 1 } }
+  for table in @curves {
+    table.heading.insist(table.rows.first()?.requested == 0)
+    table.heading.insist(table.rows.last()?.requested == 65_535)
+  }
+
+  link(edit @cues, @follows)
+  Show {
+    channels: List.filled_by(@declared.size, i => with_curve(@declared[i], i, @curves)),
+    cues: @cues,
+    submasters: @submasters,
+  }
 }
 
 fn with_curve(name: Str, channel: Size, curves: [PlainCurve]) -> Channel {
