@@ -29,9 +29,13 @@ pub spec fn after_change(
   Fade { from, to, start: now, duration: (if to < from { time.down } else { time.up }) * rate }
 }
 
-// The fade time is chosen from the level that's really taken over.
+// Returns the fade that interrupts a channel's or a slider's fade at `now`. It sets off from the
+// level that the old one has reached, and that level decides whether it takes the up or down time.
 fn taken_over(fade: Fade, to: Level, now: Ticks, time: Split, rate: FrameRate) -> Fade {
   claim result == after_change(fade, to, now, time, rate)
+
+  // Only a fade that takes no time may jump.
+  claim if result.duration > 0 { result.level_at(now) == fade.level_at(now) }
 
   from = fade.level_at(now)
   Fade { from, to, start: now, duration: ticks(time.going(Way.of(from, to)), rate) }
@@ -53,8 +57,8 @@ pub fn Desk.ways(self, look: Look, now: Ticks) -> List<Way> {
   look.map((channel, target) => Way.of(@fades[channel].level_at(now), target))
 }
 
-// Call this as these channels' delay ends.
-pub fn Desk.start_cue(edit self, look: Look, now: Ticks, time: Split, rate: FrameRate) {
+// Sends each of the look's channels toward its level there. Call this as their delay ends.
+pub fn Desk.take_over(edit self, look: Look, now: Ticks, time: Split, rate: FrameRate) {
   claim @fades.size == old @fades.size and @sliders == old @sliders
   claim every channel in 0..@fades.size {
     @fades[channel] == after_change((old @fades)[channel], look.get(channel), now, time, rate)
@@ -101,7 +105,7 @@ pub fn Desk.slide(
     )
   }
 
-  @sliders[submaster] = @sliders[submaster].redirected(now, to, ticks(time, rate))
+  @sliders[submaster] = taken_over(@sliders[submaster], to, now, Split.both(time), rate)
 }
 
 spec fn Desk.position(self, group: Group, now: Ticks) -> Level {

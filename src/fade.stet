@@ -35,15 +35,6 @@ pub fn Fade.level_at(self, now: Ticks) -> Level {
   if @to >= @from { @from + steps } else { @from - steps }
 }
 
-// Returns the fade that interrupts this one at `now`.
-pub fn Fade.redirected(self, now: Ticks, to: Level, duration: Ticks) -> Fade {
-  // Only a fade that takes no time may jump.
-  claim if duration > 0 { result.level_at(now) == @level_at(now) }
-  claim result.to == to and result.start == now and result.duration == duration
-
-  Fade { from: @level_at(now), to, start: now, duration }
-}
-
 pub proof fn never_turns_back(fade: Fade, earlier: Ticks, later: Ticks) {
   require earlier <= later
 

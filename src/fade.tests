@@ -21,8 +21,3 @@ test "the longest fade lands on its last tick" {
   expect fade.level_at(duration - 1) == full - 1
   expect fade.level_at(duration) == full
 }
-
-test "an interrupted fade hands over the level that it has reached" {
-  next = Fade { to: 1000, duration: 10 }.redirected(4, 0, 2)
-  expect [4, 5, 6].map(now => next.level_at(now)) == [400, 200, 0]
-}

@@ -79,7 +79,7 @@ fn Playback.advance(edit self, now: Ticks) {
     match change.step {
       :take_all(cue, index) => {
         part = @show.cues[cue].parts[index]
-        @desk.start_cue(part.look, start, part.times.fade, @rate)
+        @desk.take_over(part.look, start, part.times.fade, @rate)
       }
       :choose_delays(cue, index) => {
         fired = FiredPart { position: change.position, cue, part: index }
@@ -88,7 +88,10 @@ fn Playback.advance(edit self, now: Ticks) {
       :take_some(cue, index, way) => {
         fired = FiredPart { position: change.position, cue, part: index }
         part = @show.cues[cue].parts[index]
-        @desk.start_cue(going(way, part.look, @waiting[fired]), start, part.times.fade, @rate)
+        @desk.take_over(going(way, part.look, @waiting[fired]), start, part.times.fade, @rate)
+
+        // Both halves of the delay need the ways. The slower half ends last, so after that they can
+        // go, and only the delays that are still running take up memory.
         if way == part.times.delay.slower_way() { @waiting.swap_remove(fired) }
       }
       :empty_cue => {}
