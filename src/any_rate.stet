@@ -16,16 +16,16 @@ pub proof fn outputs_agree(
   changes: [Change],
   a: Instant,
   b: Instant,
-  channels: [Size],
+  chosen: [Size],
   at_a: [Level],
   at_b: [Level],
 ) {
   require coincide(a, b)
-  require are_outputs(at_a, channels, show, changes, a.now, a.rate)
-  require are_outputs(at_b, channels, show, changes, b.now, b.rate)
+  require are_outputs(at_a, chosen, show, changes, a.now, a.rate)
+  require are_outputs(at_b, chosen, show, changes, b.now, b.rate)
   claim at_a == at_b
 
-  prove every column, channel in channels { at_a[column] == at_b[column] } by {
+  prove every column, channel in chosen { at_a[column] == at_b[column] } by {
     highest_agrees(show, changes, channel, show.submasters.size, a, b)
   }
 }

@@ -1,5 +1,5 @@
 // What the lighting desk is doing: the latest fade of each channel, and of each submaster's slider.
-import ./columns { Group, Stored }
+import ./groups as columns { Group, Stored }
 import ./fade { Fade, Ticks }
 import ./level { Level, scale }
 import ./show { Look, Show }
@@ -147,15 +147,15 @@ pub spec fn Desk.is_highest(
 }
 
 // Returns the level that each of these channels asks its dimmer for.
-pub fn Desk.levels(self, channels: [Size], groups: [Group], now: Ticks) -> List<Level> {
-  claim result.size == channels.size
-  claim every column, channel in channels {
+pub fn Desk.levels(self, chosen: [Size], groups: [Group], now: Ticks) -> List<Level> {
+  claim result.size == chosen.size
+  claim every column, channel in chosen {
     @is_highest(result[column], groups, channel, column, now)
   }
 
-  var levels = channels.map(channel => @fades[channel].level_at(now))
+  var levels = chosen.map(channel => @fades[channel].level_at(now))
   for i, group in groups {
-    invariant every column, channel in channels {
+    invariant every column, channel in chosen {
       @is_highest(levels[column], groups[..i], channel, column, now)
     }
 
@@ -166,15 +166,16 @@ pub fn Desk.levels(self, channels: [Size], groups: [Group], now: Ticks) -> List<
   levels
 }
 
-fn raise(edit levels: List<Level>, group: [Stored], position: Level) {
+// Raises each column to what a submaster gives it with its slider at `position`, if that's higher.
+fn raise(edit levels: List<Level>, stored_levels: [Stored], position: Level) {
   claim levels.size == old levels.size
   claim every column, level in levels {
     (old levels)[column] <= level
-      and gives_at_most(group, position, column, level)
-      and ((old levels)[column] == level or gives(group, position, column, level))
+      and gives_at_most(stored_levels, position, column, level)
+      and ((old levels)[column] == level or gives(stored_levels, position, column, level))
   }
 
-  for stored in group {
+  for stored in stored_levels {
     levels[stored.column] = max(levels[stored.column], scale(stored.level, position))
   }
 }

@@ -83,17 +83,17 @@ fn run(options: Options) {
   }
 
   claim before io.with_stdout(_) { options.channels is none or channel_list.parse returned _ }
-  claim before sheet.write(shown, _, _, columns, _) {
+  claim before sheet.write(shown, _, _, chosen, _) {
     if options.channels is none {
-      columns == sheet.all_channels(shown)
+      chosen == sheet.all_channels(shown)
     } else {
-      any channel_list.parse(_, _) returned chosen { chosen == columns }
+      any channel_list.parse(_, _) returned parsed { parsed == chosen }
     }
   }
 
   // No two columns have the same name, whatever was chosen.
-  claim before sheet.write(shown, _, _, columns, _) {
-    sheet.column_names(shown, columns).all_distinct(name => name)
+  claim before sheet.write(shown, _, _, chosen, _) {
+    sheet.column_names(shown, chosen).all_distinct(name => name)
   }
 
   cue_text = read(options.cues)
@@ -103,7 +103,7 @@ fn run(options: Options) {
     fail mistake_in(options.timeline, e)
   }
 
-  channels = match options.channels {
+  chosen = match options.channels {
     none => sheet.all_channels(show)
     some(list) => channel_list.parse(list.text(), show) catch e {
       fail Failure.wrong_option("--channels: {e.message()}")
@@ -116,7 +116,7 @@ fn run(options: Options) {
     to: options.to?.millis,
   }
 
-  io.with_stdout(add => sheet.write(show, timeline, frames, channels, add)) catch e {
+  io.with_stdout(add => sheet.write(show, timeline, frames, chosen, add)) catch e {
     fail lost_output(e)
   }
 }

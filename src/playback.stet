@@ -1,5 +1,5 @@
 // Plays a timeline on a desk, from one change to the next.
-import ./columns { Group }
+import ./groups { Group }
 import ./desk { Desk, way_in }
 import ./fade { Ticks }
 import ./level { Level }
@@ -13,7 +13,7 @@ pub type Playback {
   pub readonly show: read Show,
   pub readonly changes: List<Change>,
   pub readonly rate: FrameRate,
-  pub readonly channels: List<Size>,  // Those whose levels are wanted.
+  pub readonly chosen: List<Size>,  // The channels whose levels are worked out.
   groups: List<Group>,
   made: Size = 0,  // How many of the changes the desk has seen.
   desk: Desk,
@@ -21,7 +21,7 @@ pub type Playback {
   waiting: Map<FiredPart, List<Way>> = Map(),
 }
   claim in_order(@changes) and @made <= @changes.size
-  claim columns.are_groups(@groups, @show.submasters, @channels)
+  claim groups.are_groups(@groups, @show.submasters, @chosen)
   claim @desk.fades.size == @show.channels.size and @desk.sliders.size == @show.submasters.size
   claim every channel in 0..@desk.fades.size {
     @desk.fades[channel] == fade_after(@show, @changes[..@made], :channel(channel), @rate)
@@ -38,10 +38,10 @@ pub type Playback {
     }
   }
 
-pub fn Playback.new(show: Show, timeline: [Event], rate: FrameRate, channels: [Size]) -> Playback {
+pub fn Playback.new(show: Show, timeline: [Event], rate: FrameRate, chosen: [Size]) -> Playback {
   from show
-  proved require channels.all_distinct(channel => channel)
-  claim result.channels == channels
+  proved require chosen.all_distinct(channel => channel)
+  claim result.chosen == chosen
   claim identical(result.show, show) and result.rate == rate and result.made == 0
   claim schedule.is_schedule(result.changes, show, timeline)
   claim identical(result.changes, schedule.of(show, timeline))
@@ -49,8 +49,8 @@ pub fn Playback.new(show: Show, timeline: [Event], rate: FrameRate, channels: [S
   Playback {
     changes: schedule.of(show, timeline),
     rate,
-    channels,
-    groups: columns.groups(show, channels),
+    chosen,
+    groups: groups.of(show, chosen),
     desk: Desk.new(show),
     show,
   }
@@ -71,7 +71,7 @@ fn Playback.advance(edit self, now: Ticks) {
   require @made == 0 or @changes[@made - 1].start * @rate <= now
   claim every i in 0..@changes.size { (i < @made) == (@changes[i].start * @rate <= now) }
   claim identical(@show, old @show) and @changes == old @changes and @rate == old @rate
-  claim @channels == old @channels
+  claim @chosen == old @chosen
 
   while @made < @changes.size and ticks(@changes[@made].start, @rate) <= now {
     change = @changes[@made]
@@ -102,16 +102,16 @@ fn Playback.advance(edit self, now: Ticks) {
   }
 }
 
-// Returns what each wanted channel's dimmer puts out.
+// Returns what each chosen channel's dimmer puts out.
 pub fn Playback.levels_at(edit self, now: Ticks) -> List<Level> {
   claim every i in 0..@changes.size { (i < @made) == (@changes[i].start * @rate <= now) }
   claim identical(@show, old @show) and @changes == old @changes and @rate == old @rate
-  claim @channels == old @channels
-  claim rules.are_outputs(result, @channels, @show, @changes, now, @rate)
+  claim @chosen == old @chosen
+  claim rules.are_outputs(result, @chosen, @show, @changes, now, @rate)
 
   @advance(now)
-  requests = @desk.levels(@channels, @groups, now)
-  prove every column, channel in @channels {
+  requests = @desk.levels(@chosen, @groups, now)
+  prove every column, channel in @chosen {
     requests[column] == rules.highest(@show, @changes, channel, @show.submasters.size, now, @rate)
   } by {
     desk_has_highest(self, requests[column], channel, column, now)
@@ -119,7 +119,7 @@ pub fn Playback.levels_at(edit self, now: Ticks) -> List<Level> {
 
   List.filled_by(
     requests.size,
-    column => @show.channels[@channels[column]].curve.output(requests[column]),
+    column => @show.channels[@chosen[column]].curve.output(requests[column]),
   )
 }
 
@@ -159,7 +159,7 @@ proof fn desk_has_highest(
   spec show = playback.show
 
   require playback.made == rules.started(playback.changes, now, playback.rate)
-  require playback.channels.get(column) == channel
+  require playback.chosen.get(column) == channel
   require playback.desk.is_highest(requested, playback.groups, channel, column, now)
 
   claim requested

@@ -12,10 +12,10 @@ fn sample(firings: List<(Millis, Cue)>) -> Sample {
 }
 
 // A tick is a millisecond.
-fn Sample.play(self, wanted: [Size] = [0, 1]) -> Playback {
+fn Sample.play(self, chosen: [Size] = [0, 1]) -> Playback {
   from self
 
-  Playback.new(@show, @timeline, 1, wanted)
+  Playback.new(@show, @timeline, 1, chosen)
 }
 
 test "the old fade runs on through the new cue's delay, and on the channels that it leaves" {
@@ -64,7 +64,7 @@ test "a show ends when the fades that weren't interrupted have landed" {
     == 900
 }
 
-test "only the wanted channels have levels, in the order that they're given" {
+test "only the chosen channels have levels, in the order that they're given" {
   given = sample([(0, simple_cue(0, 0, [(0, 5), (1, 7)]))])
   var both = given.play([1, 0]), one = given.play([1])
   expect both.levels_at(0) == [7, 5] and one.levels_at(0) == [7]

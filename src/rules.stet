@@ -147,13 +147,13 @@ pub spec fn highest(
 // Whether these are the levels that these channels' dimmers put out.
 pub spec fn are_outputs(
   levels: [Level],
-  channels: [Size],
+  chosen: [Size],
   show: Show,
   changes: [Change],
   now: Ticks,
   rate: FrameRate,
 ) -> Bool {
-  levels.size == channels.size and every column, channel in channels {
+  levels.size == chosen.size and every column, channel in chosen {
     requested = highest(show, changes, channel, show.submasters.size, now, rate)
     channel < show.channels.size
       and levels[column] == show.channels[channel].curve.output(requested)
@@ -228,13 +228,13 @@ pub proof fn stays_over(
   end: Ticks,
   later: Ticks,
   rate: FrameRate,
-  channels: [Size],
+  chosen: [Size],
   at_end: [Level],
   at_later: [Level],
 ) {
   require is_over(show, changes, end, rate), end <= later
-  require are_outputs(at_end, channels, show, changes, end, rate)
-  require are_outputs(at_later, channels, show, changes, later, rate)
+  require are_outputs(at_end, chosen, show, changes, end, rate)
+  require are_outputs(at_later, chosen, show, changes, later, rate)
   claim at_end == at_later
 
   prove every submaster in 0..show.submasters.size {
@@ -243,7 +243,7 @@ pub proof fn stays_over(
     level_stays(show, changes, :slider(submaster), end, later, rate)
   }
 
-  prove every column, channel in channels { at_end[column] == at_later[column] } by {
+  prove every column, channel in chosen { at_end[column] == at_later[column] } by {
     prove channel < show.channels.size
     level_stays(show, changes, :channel(channel), end, later, rate)
     highest_stays(show, changes, channel, show.submasters.size, end, later, rate)

@@ -46,14 +46,14 @@ pub fn all_channels(show: Show) -> List<Size> {
   List.filled_by(show.channels.size, channel => channel)
 }
 
-pub fn column_names(show: Show, channels: [Size]) -> List<Text> {
-  claim result.size == 2 + channels.size and result[..2] == fixed_columns
-  claim every i, channel in channels { show.channels.get(channel)?.name == result[2 + i] }
-  claim if has_own_names(show) and channels.all_distinct(channel => channel) {
+pub fn column_names(show: Show, chosen: [Size]) -> List<Text> {
+  claim result.size == 2 + chosen.size and result[..2] == fixed_columns
+  claim every i, channel in chosen { show.channels.get(channel)?.name == result[2 + i] }
+  claim if has_own_names(show) and chosen.all_distinct(channel => channel) {
     result.all_distinct(name => name)
   }
 
-  fixed_columns + channels.map(channel => show.channels[channel].name)
+  fixed_columns + chosen.map(channel => show.channels[channel].name)
 }
 
 // Whether each channel has a name of its own, which isn't a fixed column's.
@@ -67,10 +67,10 @@ pub fn write<E>(
   show: Show,
   timeline: [Event],
   frames: Frames,
-  channels: [Size],
+  chosen: [Size],
   add: fn([u8]) fails E,
 ) {
-  proved require channels.all_distinct(channel => channel)
+  proved require chosen.all_distinct(channel => channel)
 
   // There's a row for each frame from the first to the last, in order, whatever the channels.
   claim before row(frame, rate, _) {
@@ -83,16 +83,16 @@ pub fn write<E>(
 
   // Each has the levels that the rules give these channels at its exact time.
   claim before row(frame, rate, levels) {
-    rules.are_outputs(levels, channels, show, schedule.of(show, timeline), frame * 1000, rate)
+    rules.are_outputs(levels, chosen, show, schedule.of(show, timeline), frame * 1000, rate)
   }
 
   // The header has the same channels.
-  claim before column_names(named, columns) { identical(named, show) and columns == channels }
+  claim before column_names(named, columns) { identical(named, show) and columns == chosen }
 
   (first, last) = frames.ends(show, timeline)
-  add("{column_names(show, channels).join(",")}\n")
+  add("{column_names(show, chosen).join(",")}\n")
 
-  var playback = Playback.new(show, timeline, frames.rate, channels)
+  var playback = Playback.new(show, timeline, frames.rate, chosen)
   for frame in first..last + 1 {
     add(row(frame, frames.rate, playback.levels_at(frame_ticks(frame))))
   }

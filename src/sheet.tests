@@ -228,8 +228,8 @@ fn Model.timeline_text(self) -> Text {
 fn sheet_of(cues: Str, timeline: Str, frames: Frames, chosen: [Size]? = none) -> Text {
   show = cue_file.parse(cues)
   var bytes = List<u8>()
-  channels = chosen else all_channels(show)
-  write(show, timeline_file.parse(timeline, show), frames, channels, piece => bytes.extend(piece))
+  events = timeline_file.parse(timeline, show)
+  write(show, events, frames, chosen else all_channels(show), piece => bytes.extend(piece))
   bytes.into_text_lossy()
 }
 
@@ -245,10 +245,10 @@ test "the sheet matches the model" (long: Model, rate: Rate) {
 type ChannelNumber = Int where 0 <= it < 3
 
 // Keeps `frame`, `seconds` and these channels' columns, as a user would by hand.
-fn cut_columns(sheet: Str, channels: [Size]) -> Text {
+fn cut_columns(sheet: Str, chosen: [Size]) -> Text {
   lines = sheet.lines().map(line => {
     cells = line.split(',').list()
-    (cells[..2] + channels.map(channel => cells[2 + channel])).join(",") + "\n"
+    (cells[..2] + chosen.map(channel => cells[2 + channel])).join(",") + "\n"
   })
 
   lines.join("")
