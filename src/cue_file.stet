@@ -4,10 +4,10 @@ import unicode
 import ./curve { Curve, Row }
 import ./level { Level }
 import ./roster { Roster }
-import ./sheet
 import ./show { Channel, Cue, Follow, Look, Part, Show, Submaster, Times }
 import ./syntax { Line }
 import ./timing { Millis }
+import ./columns { fixed_columns, has_own_names }
 
 // The heading that the lines being read belong to.
 type Section = no_heading | cue(Size) | submaster(Size) | curve(Size)
@@ -33,7 +33,7 @@ type Reader {
 }
   // Each channel has a name of its own, which isn't a fixed column's.
   claim @roster.names.keys() == @show.channels.map(channel => channel.name)
-  claim every channel in @show.channels { not sheet.fixed_columns.has(channel.name) }
+  claim every channel in @show.channels { not fixed_columns.has(channel.name) }
 
   // No cue or submaster has a character in its name that can't be seen.
   claim has_legible_names(@show)
@@ -55,12 +55,7 @@ spec fn has_legible_names(show: Show) -> Bool {
 pub fn parse(file: Str) -> Show {
   claim if succeeds { not file.has(0) }
   claim if succeeds { has_legible_names(result) }
-  claim if succeeds { sheet.has_own_names(result) }
-
-  // No two columns of the show's full sheet have the same name.
-  claim if succeeds {
-    sheet.column_names(result, sheet.all_channels(result)).all_distinct(name => name)
-  }
+  claim if succeeds { has_own_names(result) }
 
   var reader = Reader {}
   for line in syntax.lines(file) { reader.read(line) }
@@ -110,7 +105,7 @@ fn Reader.add_channels(edit self, line: Line, names: [Str]) {
       fail line.mistake("'{name}' can't name a channel: use A to Z, a to z, digits, '_' and '.'")
     }
 
-    if sheet.fixed_columns.has(name) {
+    if fixed_columns.has(name) {
       fail line.mistake("'{name}' can't name a channel: the sheet already has that column")
     }
 

@@ -4,6 +4,7 @@ import ./plain_reader
 import ./sample_files { Reading, Unit, good_cues, good_timeline, pieces, real_reading }
 import ./sheet
 import ./timing { max_millis }
+import ./columns
 
 // What may be put into a file.
 const marks = " \t\n\r#@->.,/%+016eé\u{0}\u{b}\u{c}\u{85}\u{a0}\u{2028}\u{feff}"
@@ -71,7 +72,7 @@ fn check(cues: Str, timeline: Str) -> Bool {
     parsed,
     events,
     sheet.Frames { rate: 1000, from: max_millis, to: max_millis },
-    sheet.all_channels(parsed),
+    columns.all_channels(parsed),
     _ => lines += 1,
   )
   expect lines == 2

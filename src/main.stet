@@ -10,6 +10,7 @@ import ./sheet
 import ./syntax { Mistake }
 import ./timeline_file
 import ./timing { FrameRate, Millis }
+import ./columns
 
 // Prints every lighting channel's 16-bit level for every frame of a show, as CSV.
 data Options {
@@ -85,7 +86,7 @@ fn run(options: Options) {
   claim before io.with_stdout(_) { options.channels is none or channel_list.parse returned _ }
   claim before sheet.write(shown, _, _, chosen, _) {
     if options.channels is none {
-      chosen == sheet.all_channels(shown)
+      chosen == columns.all_channels(shown)
     } else {
       any channel_list.parse(_, _) returned parsed { parsed == chosen }
     }
@@ -93,7 +94,7 @@ fn run(options: Options) {
 
   // No two columns have the same name, whatever was chosen.
   claim before sheet.write(shown, _, _, chosen, _) {
-    sheet.column_names(shown, chosen).all_distinct(name => name)
+    columns.column_names(shown, chosen).all_distinct(name => name)
   }
 
   cue_text = read(options.cues)
@@ -104,7 +105,7 @@ fn run(options: Options) {
   }
 
   chosen = match options.channels {
-    none => sheet.all_channels(show)
+    none => columns.all_channels(show)
     some(list) => channel_list.parse(list.text(), show) catch e {
       fail Failure.wrong_option("--channels: {e.message()}")
     }

@@ -5,6 +5,7 @@ import ./rules
 import ./schedule { Change }
 import ./show { Event, Show }
 import ./timing { FrameRate, Millis, first_frame_from, frame_ticks, ticks }
+import ./columns { column_names }
 
 // Which frames to write. Each end is the first frame at or after its time, so there's always at
 // least one frame. With no `to`, they go on until the show is at rest.
@@ -36,33 +37,8 @@ fn Frames.ends(self, show: Show, timeline: [Event]) -> (Size, Size) {
   (first_frame_from(start), first_frame_from(max(start, end)))
 }
 
-// The columns that come before the channels'.
-pub const fixed_columns: List<Text> = ["frame", "seconds"]
-
-// The columns of the full sheet.
-pub fn all_channels(show: Show) -> List<Size> {
-  claim result.size == show.channels.size and every i, channel in result { channel == i }
-
-  List.filled_by(show.channels.size, channel => channel)
-}
-
-pub fn column_names(show: Show, chosen: [Size]) -> List<Text> {
-  claim result.size == 2 + chosen.size and result[..2] == fixed_columns
-  claim every i, channel in chosen { show.channels.get(channel)?.name == result[2 + i] }
-  claim if has_own_names(show) and chosen.all_distinct(channel => channel) {
-    result.all_distinct(name => name)
-  }
-
-  fixed_columns + chosen.map(channel => show.channels[channel].name)
-}
-
-// Whether each channel has a name of its own, which isn't a fixed column's.
-pub spec fn has_own_names(show: Show) -> Bool {
-  show.channels.all_distinct(channel => channel.name)
-    and every channel in show.channels { not fixed_columns.has(channel.name) }
-}
-
-// Passes `add` a row at a time, so a long show takes no more memory than a short one.
+// Passes `add` a row at a time, so memory doesn't grow with the number of frames. It does grow with
+// the firings, since the whole timeline is scheduled first.
 pub fn write<E>(
   show: Show,
   timeline: [Event],
@@ -87,7 +63,7 @@ pub fn write<E>(
   }
 
   // The header has the same channels.
-  claim before column_names(named, columns) { identical(named, show) and columns == chosen }
+  claim before column_names(named, given) { identical(named, show) and given == chosen }
 
   (first, last) = frames.ends(show, timeline)
   add("{column_names(show, chosen).join(",")}\n")

@@ -4,6 +4,7 @@
 import ./cue_file
 import ./syntax
 import ./timeline_file
+import ./columns
 
 // A show has only a few times, so that fades often overlap and start together. These lengths are
 // for the shows that are printed whole.
@@ -229,7 +230,7 @@ fn sheet_of(cues: Str, timeline: Str, frames: Frames, chosen: [Size]? = none) ->
   show = cue_file.parse(cues)
   var bytes = List<u8>()
   events = timeline_file.parse(timeline, show)
-  write(show, events, frames, chosen else all_channels(show), piece => bytes.extend(piece))
+  write(show, events, frames, chosen else columns.all_channels(show), piece => bytes.extend(piece))
   bytes.into_text_lossy()
 }
 
@@ -298,7 +299,7 @@ test "no name in a printed header can be declared as another channel" {
   cues = "channels 7 07 lamp\n"
   var printed = List<u8>()
   show = cue_file.parse(cues)
-  write(show, [], Frames { rate: 1 }, all_channels(show), piece => printed.extend(piece))
+  write(show, [], Frames { rate: 1 }, columns.all_channels(show), piece => printed.extend(piece))
   text = printed.into_text_lossy()
   for name in text.lines()[0].split(',') {
     expect cue_file.parse("{cues}channels {name}") fails syntax.Mistake { line: 2, .. }
