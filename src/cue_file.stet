@@ -1,22 +1,15 @@
 // Reads a cue file. README.md describes the format.
-import graph { Graph }
 import unicode
-import ./curve { Curve, Row }
-import ./level { Level }
+import ./curve_reader { CurveReader }
+import ./follow_links { NamedFollow }
 import ./roster { Roster }
-import ./show { Channel, Cue, Follow, Look, Part, Show, Submaster, Times }
+import ./show { Channel, Cue, Part, Show, Submaster, Times }
 import ./syntax { Line }
-import ./timing { Millis }
+import ./clauses { Clauses, read_setting }
 import ./columns { fixed_columns, has_own_names }
 
 // The heading that the lines being read belong to.
-type Section = no_heading | cue(Size) | submaster(Size) | curve(Size)
-
-// A curve's rows so far, and the line of its heading.
-data Table { line: Int, rows: List<Row> = [] }
-
-// A follow-on as its cue's heading gives it, since the next cue may be declared below.
-data NamedFollow { line: Int, cue: Size, after: Millis, next: Text }
+type Section = no_heading | cue(Size) | submaster(Size) | curve
 
 type Reader {
   show: Show = Show {},
@@ -27,9 +20,7 @@ type Reader {
   cue_positions: Map<Text, Size> = Map(),
   follows: List<NamedFollow> = [],
   submaster_names: Set<Text> = Set(),
-  tables: List<Table> = [],
-  own_tables: Map<Size, Size> = Map(),  // By channel.
-  default_table: Size? = none,
+  curves: CurveReader = CurveReader.new(),
 }
   // Each channel has a name of its own, which isn't a fixed column's.
   claim @roster.names.keys() == @show.channels.map(channel => channel.name)
@@ -66,9 +57,8 @@ pub fn parse(file: Str) -> Show {
     }
   }
 
-  reader.assign_curves()
-  reader.assign_follows()
-  reader.refuse_loops()
+  reader.curves.assign(edit reader.show.channels)
+  follow_links.assign(reader.follows, edit reader.show.cues, reader.cue_positions)
   reader.show
 }
 
@@ -78,8 +68,8 @@ fn Reader.read(edit self, line: Line) {
   }
 
   if line.text.cut_text("->") is (requested, some(output)) {
-    :curve(position) = @section else fail line.mistake("rows belong under a 'curve' line")
-    return @tables[position].add_row(line, requested.trim(), output.trim())
+    if @section != :curve { fail line.mistake("rows belong under a 'curve' line") }
+    return @curves.add_row(line, requested.trim(), output.trim())
   }
 
   words = line.words()
@@ -116,34 +106,6 @@ fn Reader.add_channels(edit self, line: Line, names: [Str]) {
   }
 
   @section = :no_heading
-}
-
-// The words after each keyword that a line has.
-data Clauses { delay: Str? = none, fade: Str? = none, follow: (Str, Str)? = none }
-
-// Returns none if a keyword is unknown, repeated or short of words.
-fn Clauses.of(words: [Str]) -> Clauses? {
-  var clauses = Clauses {}, rest = words
-  while not rest.is_empty() {
-    match rest {
-      ["delay", time, ..] if clauses.delay is none => clauses.delay = time
-      ["fade", time, ..] if clauses.fade is none => clauses.fade = time
-      ["follow", time, next, ..] if clauses.follow is none => clauses.follow = (time, next)
-      else => return none
-    }
-
-    rest = if rest[0] == "follow" { rest[3..] } else { rest[2..] }
-  }
-
-  clauses
-}
-
-// A time that the line leaves out comes from `others`.
-fn Clauses.times(self, line: Line, others: Times) -> Times {
-  Times {
-    delay: if @delay is some(word) { line.split_seconds(word) } else { others.delay },
-    fade: if @fade is some(word) { line.split_seconds(word) } else { others.fade },
-  }
 }
 
 // A character that can't be seen would let two cues, or two submasters, seem to have one name.
@@ -183,6 +145,11 @@ fn Reader.add_submaster(edit self, line: Line, name: Str) {
   @submaster_names.add(name)
 }
 
+fn Reader.add_curve(edit self, line: Line, channel_words: [Str]) {
+  @curves.add_curve(line, @select(line, channel_words), @show)
+  @section = :curve
+}
+
 // Returns the channels that the words name.
 fn Reader.select(self, line: Line, words: [Str]) -> List<Size> {
   var selected = List<Size>()
@@ -208,19 +175,6 @@ fn Reader.part_for(edit self, cue: Size, times: Times) -> Size {
   position
 }
 
-// Reads what comes after a line's '@'.
-fn read_setting(line: Line, setting: Str) -> (Level, Clauses) {
-  if setting.words().get(1) is not some("delay" | "fade" | "follow") {
-    return (line.level(setting), Clauses {})
-  }
-
-  words = setting.words().list()
-  clauses = Clauses.of(words[1..])
-    else fail line.mistake("expected 'CHANNEL... @ LEVEL [delay SECONDS] [fade SECONDS]'")
-  if clauses.follow is not none { fail line.mistake("'follow' belongs on a 'cue' line") }
-  (line.level(words[0]), clauses)
-}
-
 fn Reader.set_levels(edit self, line: Line, channel_words: Str, setting: Str) {
   channels = @select(line, channel_words.words().list())
   if channels.is_empty() { fail line.mistake("expected a channel before '@'") }
@@ -233,7 +187,7 @@ fn Reader.set_levels(edit self, line: Line, channel_words: Str, setting: Str) {
     :submaster(_) if clauses != Clauses {} =>
       fail line.mistake("a submaster's level can't have a time")
     :submaster(submaster) => @show.submasters[submaster].look
-    :no_heading | :curve(_) => fail line.mistake("levels belong under a 'cue' or a 'sub' line")
+    :no_heading | :curve => fail line.mistake("levels belong under a 'cue' or a 'sub' line")
   }
 
   for channel in channels {
@@ -243,79 +197,5 @@ fn Reader.set_levels(edit self, line: Line, channel_words: Str, setting: Str) {
 
     @last_set_under[channel] = @section
     look[channel] = level
-  }
-}
-
-// A curve that names no channels is for all those that have none of their own.
-fn Reader.add_curve(edit self, line: Line, channel_words: [Str]) {
-  position = @tables.size
-  if channel_words.is_empty() {
-    if @default_table is not none {
-      fail line.mistake("there's already a curve for all channels")
-    }
-
-    @default_table = position
-  }
-
-  for channel in @select(line, channel_words) {
-    if @own_tables.has(channel) {
-      fail line.mistake("channel '{@show.channels[channel].name}' already has a curve")
-    }
-
-    @own_tables[channel] = position
-  }
-
-  @tables.push(Table { line: line.number })
-  @section = :curve(position)
-}
-
-fn Table.add_row(edit self, line: Line, requested: Str, output: Str) {
-  row = Row { requested: line.level(requested), output: line.level(output) }
-  if @rows.last() is some(previous) and previous.requested >= row.requested {
-    fail line.mistake("a curve's requested levels must rise from row to row")
-  }
-
-  @rows.push(row)
-}
-
-fn Table.curve(self) -> Curve {
-  Curve.of(@rows) else fail syntax.Mistake {
-    line: @line,
-    message: "a curve's first row must be for 0, and its last for 100%",
-  }
-}
-
-fn Reader.assign_curves(edit self) {
-  curves = @tables.map(table => Frozen.of(table.curve()))
-  for position, edit channel in @show.channels {
-    if (@own_tables.get(position) else @default_table) is some(chosen) {
-      channel.curve = curves[chosen]
-    }
-  }
-}
-
-fn Reader.assign_follows(edit self) {
-  for follow in @follows {
-    next = @cue_positions.get(follow.next) else fail syntax.Mistake {
-      line: follow.line,
-      message: "there's no cue '{follow.next}' to follow this one",
-    }
-
-    @show.cues[follow.cue].follow = Follow { after: follow.after, next }
-  }
-}
-
-// A cue that only leads into a loop isn't the one to report.
-fn Reader.refuse_loops(self) {
-  links = Graph.of(@show.cues, (edit edges, cue) => {
-    if cue.follow is some(follow) { edges.add(follow.next) }
-  })
-
-  components = links.strongly_connected_components()
-  if @follows.first_where(follow => links.is_on_cycle(components, follow.cue)) is some(first) {
-    fail syntax.Mistake {
-      line: first.line,
-      message: "the follow-ons from cue '{@show.cues[first.cue].name}' loop back to it",
-    }
   }
 }

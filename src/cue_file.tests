@@ -1,4 +1,4 @@
-import ./show { simple_cue, times }
+import ./show { Follow, simple_cue, times }
 
 // Returns the mistake in a file whose first line declares the channels 1, 2 and 3.
 fn mistake_in(rest: Str) -> Text {
