@@ -1,7 +1,7 @@
 // Reads a cue file. README.md describes the format.
-import unicode
 import ./curve_reader { CurveReader }
 import ./follow_links { NamedFollow }
+import ./names { check_name, has_legible_names, has_names_indexed }
 import ./roster { Roster }
 import ./show { Channel, Cue, Part, Show, Submaster, Times }
 import ./syntax { Line }
@@ -17,9 +17,7 @@ type Reader {
   roster: Roster = Roster.new(),
   last_set_under: List<Section> = [],        // By channel.
   part_positions: Map<Times, Size> = Map(),  // In the latest cue.
-  cue_positions: Map<Text, Size> = Map(),
   follows: List<NamedFollow> = [],
-  submaster_names: Set<Text> = Set(),
   curves: CurveReader = CurveReader.new(),
 }
   // Each channel has a name of its own, which isn't a fixed column's.
@@ -29,24 +27,13 @@ type Reader {
   // No cue or submaster has a character in its name that can't be seen.
   claim has_legible_names(@show)
 
-// Whether it has no white space, and no default ignorable or control character.
-spec fn is_legible(name: Str) -> Bool {
-  every char in name.char_list() {
-    not char.is_space()
-      and not unicode.is_default_ignorable(char)
-      and unicode.category(char) != :control
-  }
-}
-
-spec fn has_legible_names(show: Show) -> Bool {
-  (every cue in show.cues { is_legible(cue.name) })
-    and every submaster in show.submasters { is_legible(submaster.name) }
-}
+  claim has_names_indexed(@show)
 
 pub fn parse(file: Str) -> Show {
   claim if succeeds { not file.has(0) }
   claim if succeeds { has_legible_names(result) }
   claim if succeeds { has_own_names(result) }
+  claim if succeeds { has_names_indexed(result) }
 
   var reader = Reader {}
   for line in syntax.lines(file) { reader.read(line) }
@@ -58,7 +45,7 @@ pub fn parse(file: Str) -> Show {
   }
 
   reader.curves.assign(edit reader.show.channels)
-  follow_links.assign(reader.follows, edit reader.show.cues, reader.cue_positions)
+  follow_links.assign(reader.follows, edit reader.show.cues, reader.show.cue_names)
   reader.show
 }
 
@@ -108,21 +95,9 @@ fn Reader.add_channels(edit self, line: Line, names: [Str]) {
   @section = :no_heading
 }
 
-// A character that can't be seen would let two cues, or two submasters, seem to have one name.
-fn check_name(line: Line, name: Str) {
-  claim succeeds == is_legible(name)
-
-  for char in name.char_list() {
-    if syntax.is_invisible(char) or unicode.category(char) == :control {
-      code = Int(char).hex(4).upper_ascii()
-      fail line.mistake("a name can't have the invisible or control character U+{code}")
-    }
-  }
-}
-
 fn Reader.add_cue(edit self, line: Line, name: Str, words: [Str]) {
   check_name(line, name)
-  if @cue_positions.has(name) { fail line.mistake("there's already a cue '{name}'") }
+  if @show.cue_names.has(name) { fail line.mistake("there's already a cue '{name}'") }
   clauses = Clauses.of(words) else fail line.mistake(
     "expected 'cue NAME [delay SECONDS] [fade SECONDS] [follow SECONDS NEXT]'"
   )
@@ -131,7 +106,7 @@ fn Reader.add_cue(edit self, line: Line, name: Str, words: [Str]) {
   @section = :cue(cue)
   @show.cues.push(Cue { name, times: clauses.times(line, Times {}) })
   @part_positions = Map()
-  @cue_positions[name] = cue
+  @show.cue_names.add(name)
   if clauses.follow is some((time, next)) {
     @follows.push(NamedFollow { line: line.number, cue, after: line.seconds(time), next })
   }
@@ -139,10 +114,10 @@ fn Reader.add_cue(edit self, line: Line, name: Str, words: [Str]) {
 
 fn Reader.add_submaster(edit self, line: Line, name: Str) {
   check_name(line, name)
-  if @submaster_names.has(name) { fail line.mistake("there's already a submaster '{name}'") }
+  if @show.submaster_names.has(name) { fail line.mistake("there's already a submaster '{name}'") }
   @section = :submaster(@show.submasters.size)
   @show.submasters.push(Submaster { name })
-  @submaster_names.add(name)
+  @show.submaster_names.add(name)
 }
 
 fn Reader.add_curve(edit self, line: Line, channel_words: [Str]) {

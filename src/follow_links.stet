@@ -8,9 +8,9 @@ import ./timing { Millis }
 // A follow-on as its cue's heading gives it.
 pub data NamedFollow { line: Int, cue: Size, after: Millis, next: Text }
 
-pub fn assign(follows: [NamedFollow], edit cues: [Cue], cue_positions: Map<Text, Size>) {
+pub fn assign(follows: [NamedFollow], edit cues: [Cue], cue_names: Set<Text>) {
   for follow in follows {
-    next = cue_positions.get(follow.next) else fail Mistake {
+    next = cue_names.position(follow.next) else fail Mistake {
       line: follow.line,
       message: "there's no cue '{follow.next}' to follow this one",
     }

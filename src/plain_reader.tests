@@ -323,6 +323,8 @@ fn Draft.finish(take self) -> Show {
     channels: List.filled_by(@declared.size, i => with_curve(@declared[i], i, @curves)),
     cues: @cues,
     submasters: @submasters,
+    cue_names: Set.of(@cues.map(cue => cue.name)),
+    submaster_names: Set.of(@submasters.map(submaster => submaster.name)),
   }
 }
 

@@ -32,6 +32,9 @@ pub data Show {
   channels: List<Channel> = [],
   cues: List<Cue> = [],
   submasters: List<Submaster> = [],
+  // These find a position from a name, so they're in the same order as the lists above.
+  cue_names: Set<Text> = Set(),
+  submaster_names: Set<Text> = Set(),
 }
 
 pub type Action = go(cue: Size) | slide(submaster: Size, to: Level, fade: Millis)
