@@ -2,6 +2,7 @@
 import ./groups as columns { Group, Stored }
 import ./fade { Fade, Ticks }
 import ./level { Level, scale }
+import ./rules { after_change }
 import ./show { Look, Show }
 import ./split { Split, Way }
 import ./timing { FrameRate, Millis, ticks }
@@ -14,19 +15,6 @@ pub fn Desk.new(show: Show) -> Desk {
     fades: List.filled(show.channels.size, Fade {}),
     sliders: List.filled(show.submasters.size, Fade {}),
   }
-}
-
-// A channel's or a slider's fade after a change, which may have no target for it.
-pub spec fn after_change(
-  fade: Fade,
-  target: Level?,
-  now: Ticks,
-  time: Split,
-  rate: FrameRate,
-) -> Fade {
-  to = target else return fade
-  from = fade.level_at(now)
-  Fade { from, to, start: now, duration: (if to < from { time.down } else { time.up }) * rate }
 }
 
 // Returns the fade that interrupts a channel's or a slider's fade at `now`. It sets off from the

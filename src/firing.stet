@@ -2,10 +2,8 @@
 // is a change's place in the schedule.
 import ./fade { Fade, Ticks }
 import ./level { Level }
-import ./rules {
-  Control, FiredPart, fade_after, fade_time, started, target, track_after, unmentioned,
-}
-import ./schedule { Change, Step, goes_before, in_order, is_schedule, part_of }
+import ./rules { Control, fade_after, fade_time, started, target, track_after }
+import ./schedule { Change, FiredPart, Step, goes_before, in_order, is_schedule, part_of }
 import ./show { Event, Show }
 import ./split { Way }
 import ./timing { FrameRate }
@@ -118,7 +116,7 @@ pub proof fn lands_on_time(
 
   made = started(changes, now, rate)
   prove in_order(changes)
-  unmentioned(show, changes, turn + 1, made, control, rate)
+  fade_stands(show, changes, turn + 1, made, control, rate)
 }
 
 // Whether a step would take no time to get from this level to its target, if it has one.
@@ -182,10 +180,28 @@ pub proof fn leaves_alone(
   if changes.last() is some(last) and now < last.start * rate {
     leaves_alone(show, changes[..changes.size - 1], position, control, now, rate)
   } else {
-    dropped(show, changes, position, control, rate)
+    same_without_event(show, changes, position, control, rate)
   }
 }
 
+// A control keeps its fade through a run of changes, if none of them takes it over.
+pub proof fn fade_stands(
+  show: Show,
+  changes: [Change],
+  low: Size,
+  high: Size,
+  control: Control,
+  rate: FrameRate,
+) {
+  require low <= high <= changes.size
+  require every i in low..high { target(show, changes, i, control, rate) is none }
+  claim fade_after(show, changes[..high], control, rate)
+    == fade_after(show, changes[..low], control, rate)
+
+  if low < high { fade_stands(show, changes, low, high - 1, control, rate) }
+}
+
+// A control keeps the half of a delay that a firing gave it, through a run of other changes.
 proof fn choice_stands(
   show: Show,
   changes: [Change],
@@ -209,6 +225,7 @@ proof fn choice_stands(
   }
 }
 
+// A run of changes that all start now leaves the level as it was, if none of them snaps.
 proof fn taken_over_smoothly(
   show: Show,
   changes: [Change],
@@ -234,7 +251,15 @@ proof fn taken_over_smoothly(
   }
 }
 
-proof fn dropped(show: Show, changes: [Change], position: Size, control: Control, rate: FrameRate) {
+// If an event never takes a control over, leaving it out changes neither that control's fade nor
+// the delays that other events choose for it.
+proof fn same_without_event(
+  show: Show,
+  changes: [Change],
+  position: Size,
+  control: Control,
+  rate: FrameRate,
+) {
   require every turn, change in changes {
     if change.position == position { target(show, changes, turn, control, rate) is none }
   }
@@ -247,6 +272,6 @@ proof fn dropped(show: Show, changes: [Change], position: Size, control: Control
   }
 
   if changes.size > 0 {
-    dropped(show, changes[..changes.size - 1], position, control, rate)
+    same_without_event(show, changes[..changes.size - 1], position, control, rate)
   }
 }

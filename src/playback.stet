@@ -1,10 +1,11 @@
 // Plays a timeline on a desk, from one change to the next.
 import ./groups { Group }
 import ./desk { Desk, way_in }
+import ./ending
 import ./fade { Ticks }
 import ./level { Level }
-import ./rules { FiredPart, fade_after, track_after }
-import ./schedule { Change, in_order, part_of }
+import ./rules { fade_after, track_after }
+import ./schedule { Change, FiredPart, in_order, part_of }
 import ./show { Event, Look, Show }
 import ./split { Way }
 import ./timing { FrameRate, ticks }
@@ -142,7 +143,7 @@ pub fn Playback.end(take self) -> Ticks {
       }
     }
   } by {
-    rules.last_fade_is_latest(@show, @changes, turn, :channel(channel), @rate)
+    ending.last_fade_is_latest(@show, @changes, turn, :channel(channel), @rate)
   }
 
   max(ticks(last?.start else 0, @rate), @desk.rests_at())

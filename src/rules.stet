@@ -1,19 +1,19 @@
 // What every level should be at any moment, given a show's schedule. None of this is built: it's
 // what Playback is proved to calculate. It has no state and no frames, and `rate` only says how
 // many ticks there are in a millisecond.
-import ./desk { after_change }
+//
+// Its arithmetic is the program's own Fade.level_at, scale and Curve.output, whose claims say
+// exactly what they return. firing.stet, ending.stet and any_rate.stet prove what follows from
+// these rules.
 import ./fade { Fade, Ticks }
 import ./level { Level, scale }
-import ./schedule { Change, Step, in_order, part_of }
+import ./schedule { Change, FiredPart, Step, part_of }
 import ./show { Show }
 import ./split { Split, Way }
 import ./timing { FrameRate }
 
 // Something that fades: the level that the cues give a channel, or a submaster's slider.
 pub type Control = channel(Size) | slider(Size)
-
-// A part of a cue, as it's fired by the event at this position in the timeline.
-pub data FiredPart { position: Size, cue: Size, part: Size }
 
 // All that the changes so far have done to a control.
 pub spec data Track {
@@ -41,6 +41,19 @@ pub spec fn fade_time(show: Show, step: Step) -> Split {
     :slide(_, _, fade) => Split.both(fade)
     else => Split {}
   }
+}
+
+// A channel's or a slider's fade after a change, which may have no target for it.
+pub spec fn after_change(
+  fade: Fade,
+  target: Level?,
+  now: Ticks,
+  time: Split,
+  rate: FrameRate,
+) -> Fade {
+  to = target else return fade
+  from = fade.level_at(now)
+  Fade { from, to, start: now, duration: (if to < from { time.down } else { time.up }) * rate }
 }
 
 pub spec fn Track.after(
@@ -160,7 +173,7 @@ pub spec fn are_outputs(
   }
 }
 
-spec fn has_landed(fade: Fade, now: Int) -> Bool { fade.start + fade.duration <= now }
+pub spec fn has_landed(fade: Fade, now: Int) -> Bool { fade.start + fade.duration <= now }
 
 // Whether this change ends a half of a split delay that no channel was given.
 pub spec fn is_unused(show: Show, changes: [Change], turn: Int, rate: FrameRate) -> Bool {
@@ -185,116 +198,4 @@ pub spec fn is_over(show: Show, changes: [Change], now: Int, rate: FrameRate) ->
   }
 
   all_started and channels_landed and sliders_landed
-}
-
-// A control's last fade starts no sooner than any change that took it over.
-pub proof fn last_fade_is_latest(
-  show: Show,
-  changes: [Change],
-  turn: Size,
-  control: Control,
-  rate: FrameRate,
-) {
-  require in_order(changes)
-  claim if target(show, changes, turn, control, rate) is not none {
-    changes[turn].start * rate <= fade_after(show, changes, control, rate).start
-  }
-
-  if turn < changes.size - 1 {
-    last_fade_is_latest(show, changes[..changes.size - 1], turn, control, rate)
-  }
-}
-
-pub proof fn unmentioned(
-  show: Show,
-  changes: [Change],
-  low: Size,
-  high: Size,
-  control: Control,
-  rate: FrameRate,
-) {
-  require low <= high <= changes.size
-  require every i in low..high { target(show, changes, i, control, rate) is none }
-  claim fade_after(show, changes[..high], control, rate)
-    == fade_after(show, changes[..low], control, rate)
-
-  if low < high { unmentioned(show, changes, low, high - 1, control, rate) }
-}
-
-// Nothing is missed by stopping there, since no light ever changes again.
-pub proof fn stays_over(
-  show: Show,
-  changes: [Change],
-  end: Ticks,
-  later: Ticks,
-  rate: FrameRate,
-  chosen: [Size],
-  at_end: [Level],
-  at_later: [Level],
-) {
-  require is_over(show, changes, end, rate), end <= later
-  require are_outputs(at_end, chosen, show, changes, end, rate)
-  require are_outputs(at_later, chosen, show, changes, later, rate)
-  claim at_end == at_later
-
-  prove every submaster in 0..show.submasters.size {
-    stays(show, changes, :slider(submaster), end, later, rate)
-  } by {
-    level_stays(show, changes, :slider(submaster), end, later, rate)
-  }
-
-  prove every column, channel in chosen { at_end[column] == at_later[column] } by {
-    prove channel < show.channels.size
-    level_stays(show, changes, :channel(channel), end, later, rate)
-    highest_stays(show, changes, channel, show.submasters.size, end, later, rate)
-  }
-}
-
-spec fn stays(
-  show: Show,
-  changes: [Change],
-  control: Control,
-  end: Ticks,
-  later: Ticks,
-  rate: FrameRate,
-) -> Bool {
-  level(show, changes, control, end, rate) == level(show, changes, control, later, rate)
-}
-
-proof fn highest_stays(
-  show: Show,
-  changes: [Change],
-  channel: Size,
-  n: Size,
-  end: Ticks,
-  later: Ticks,
-  rate: FrameRate,
-) {
-  require stays(show, changes, :channel(channel), end, later, rate)
-  require every submaster in 0..n { stays(show, changes, :slider(submaster), end, later, rate) }
-  claim highest(show, changes, channel, n, end, rate)
-    == highest(show, changes, channel, n, later, rate)
-
-  if n > 0 {
-    highest_stays(show, changes, channel, n - 1, end, later, rate)
-  }
-}
-
-proof fn level_stays(
-  show: Show,
-  changes: [Change],
-  control: Control,
-  end: Ticks,
-  later: Ticks,
-  rate: FrameRate,
-) {
-  require has_landed(fade_after(show, changes, control, rate), end), end <= later
-  require every turn, change in changes {
-    change.start * rate <= end or target(show, changes, turn, control, rate) is none
-  }
-
-  claim stays(show, changes, control, end, later, rate)
-
-  unmentioned(show, changes, started(changes, end, rate), changes.size, control, rate)
-  unmentioned(show, changes, started(changes, later, rate), changes.size, control, rate)
 }

@@ -22,6 +22,9 @@ pub data Change {
   step: Step,
 }
 
+// A part of a cue, as it's fired by the event at this position in the timeline.
+pub data FiredPart { position: Size, cue: Size, part: Size }
+
 pub spec fn part_of(show: Show, cue: Size, part: Size) -> Part? {
   show.cues.get(cue)?.parts.get(part)
 }
