@@ -57,25 +57,22 @@ pub spec fn Change.follows(self, show: Show, timeline: [Event]) -> Bool {
   @fired == event.at and @start == event.at + delay
 }
 
-// Orders the steps of one event.
-spec fn Step.rank(self) -> Int {
-  match self {
-    :take_all(_, part) | :choose_delays(_, part) => 3 * part
-    :take_some(_, part, :up) => 3 * part + 1
-    :take_some(_, part, :down) => 3 * part + 2
-    :empty_cue | :slide(_, _, _) => 0
+// Where a change comes when they're listed line by line, before they're sorted by time. That goes
+// by its event, then by its part, and then by its step among that part's.
+spec fn Change.list_key(self) -> (Int, Int, Int) {
+  match @step {
+    :take_all(_, part) | :choose_delays(_, part) => (@position, part, 0)
+    :take_some(_, part, :up) => (@position, part, 1)
+    :take_some(_, part, :down) => (@position, part, 2)
+    :empty_cue | :slide(_, _, _) => (@position, 0, 0)
   }
-}
-
-spec fn is_listed_before(a: Change, b: Change) -> Bool {
-  if a.position != b.position { a.position < b.position } else { a.step.rank() < b.step.rank() }
 }
 
 // Changes that start together go in the order that they were fired, and then in the order of their
 // lines. So the last of them wins.
 pub spec fn goes_before(a: Change, b: Change) -> Bool {
   if a.start != b.start { return a.start < b.start }
-  if a.fired != b.fired { a.fired < b.fired } else { is_listed_before(a, b) }
+  if a.fired != b.fired { a.fired < b.fired } else { a.list_key() < b.list_key() }
 }
 
 // Whether `changes` has each step of each of the timeline's events once, on time and in its turn.
@@ -98,28 +95,28 @@ pub spec fn in_order(changes: [Change]) -> Bool {
   }
 }
 
-// Whether `changes` lists, line by line, just the steps that come before this event's step of this
-// rank.
+// Whether `changes` lists, line by line, just the steps that come before this part of this event.
 spec fn is_listed_up_to(
   changes: [Change],
   position: Int,
-  rank: Int,
+  part: Int,
   show: Show,
   timeline: [Event],
 ) -> Bool {
-  (every change in changes {
-    change.follows(show, timeline) and change.is_before(position, rank)
-  })
-    and (every change: Change {
-      if change.follows(show, timeline) and change.is_before(position, rank) { changes.has(change) }
-    })
-    and every i in 0..changes.size {
-      every j in i + 1..changes.size { is_listed_before(changes[i], changes[j]) }
-    }
-}
+  end = (position, part, 0)
+  none_is_made_up = every change in changes {
+    change.follows(show, timeline) and change.list_key() < end
+  }
 
-spec fn Change.is_before(self, position: Int, rank: Int) -> Bool {
-  if @position != position { @position < position } else { @step.rank() < rank }
+  none_is_lost = every change: Change {
+    if change.follows(show, timeline) and change.list_key() < end { changes.has(change) }
+  }
+
+  keys_rise = every i in 0..changes.size {
+    every j in i + 1..changes.size { changes[i].list_key() < changes[j].list_key() }
+  }
+
+  none_is_made_up and none_is_lost and keys_rise
 }
 
 fn change_for(event: Event, position: Size, delay: Millis, step: Step) -> Change {
@@ -136,7 +133,7 @@ fn add_steps(edit changes: List<Change>, position: Size, show: Show, timeline: [
     :go(cue) if show.cues[cue].parts.is_empty() =>
       changes.push(change_for(event, position, show.cues[cue].times.delay.up, :empty_cue))
     :go(cue) => for index, part in show.cues[cue].parts {
-      invariant is_listed_up_to(changes, position, 3 * index, show, timeline)
+      invariant is_listed_up_to(changes, position, index, show, timeline)
 
       delay = part.times.delay
       if delay.up == delay.down {
