@@ -1,12 +1,12 @@
 // Reads a cue file. README.md describes the format.
+import ./clauses { Clauses, read_setting }
+import ./columns { fixed_columns, has_own_names }
 import ./curve_reader { CurveReader }
 import ./follow_links { NamedFollow }
 import ./names { check_name, has_legible_names, has_names_indexed }
 import ./roster { Roster }
 import ./show { Channel, Cue, Part, Show, Submaster, Times }
 import ./syntax { Line }
-import ./clauses { Clauses, read_setting }
-import ./columns { fixed_columns, has_own_names }
 
 // The heading that the lines being read belong to.
 type Section = no_heading | cue(Size) | submaster(Size) | curve
@@ -27,6 +27,7 @@ type Reader {
   // No cue or submaster has a character in its name that can't be seen.
   claim has_legible_names(@show)
 
+  // Follow-ons and the timeline rely on this to find the right cue or submaster.
   claim has_names_indexed(@show)
 
 pub fn parse(file: Str) -> Show {

@@ -1,10 +1,10 @@
 // Damages a good pair of files in many ways. Each result has to be refused at the line where the
 // plain readers refuse it, or else be read just as they read it.
+import ./columns
 import ./plain_reader
 import ./sample_files { Reading, Unit, good_cues, good_timeline, pieces, real_reading }
 import ./sheet
 import ./timing { max_millis }
-import ./columns
 
 // What may be put into a file.
 const marks = " \t\n\r#@->.,/%+016eé\u{0}\u{b}\u{c}\u{85}\u{a0}\u{2028}\u{feff}"

@@ -1,6 +1,6 @@
 // What the lighting desk is doing: the latest fade of each channel, and of each submaster's slider.
-import ./groups as columns { Group, Stored }
 import ./fade { Fade, Ticks }
+import ./groups { Group, Stored }
 import ./level { Level, scale }
 import ./rules { after_change }
 import ./show { Look, Show }

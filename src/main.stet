@@ -5,12 +5,12 @@ import cli
 import io
 import system
 import ./channel_list
+import ./columns
 import ./cue_file
 import ./sheet
 import ./syntax { Mistake }
 import ./timeline_file
 import ./timing { FrameRate, Millis }
-import ./columns
 
 // Prints every lighting channel's 16-bit level for every frame of a show, as CSV.
 data Options {

@@ -1,8 +1,8 @@
 // Plays a timeline on a desk, from one change to the next.
-import ./groups { Group }
 import ./desk { Desk, way_in }
 import ./ending
 import ./fade { Ticks }
+import ./groups { Group }
 import ./level { Level }
 import ./rules { fade_after, track_after }
 import ./schedule { Change, FiredPart, in_order, part_of }

@@ -1,11 +1,11 @@
 // Writes a show's levels as CSV, with a row for each frame and a column for each chosen channel.
+import ./columns { column_names }
 import ./level { Level }
 import ./playback { Playback }
 import ./rules
 import ./schedule { Change }
 import ./show { Event, Show }
 import ./timing { FrameRate, Millis, first_frame_from, frame_ticks, ticks }
-import ./columns { column_names }
 
 // Which frames to write. Each end is the first frame at or after its time, so there's always at
 // least one frame. With no `to`, they go on until the show is at rest.

@@ -1,10 +1,10 @@
 // Compares whole sheets with a slow model, which is written from SPEC.md and README.md and shares
 // no code with the program. The model keeps no state: it looks back through the timeline for each
 // level.
+import ./columns
 import ./cue_file
 import ./syntax
 import ./timeline_file
-import ./columns
 
 // A show has only a few times, so that fades often overlap and start together. These lengths are
 // for the shows that are printed whole.
